@@ -1,0 +1,13 @@
+# Notes
+
+## Open questions
+- Should tidying also shorten a wasteful script? The spec only speaks of a script becoming longer, so it doesn't. If the source replaces "cat" with "car" whole, or even "cat" with "cat", that stays one change.
+- Should neighbors join whenever they can? The spec says that the score guides it, so an insertion or a removal with natural boundaries at both ends is left whole. Otherwise a new function would lose its closing brace to an edit just above it.
+
+## Rules that must always hold
+1. The tidied script still turns the first sequence into exactly the second.
+2. Every correct script is accepted, and every incorrect one is refused.
+3. No change in a tidied script could slide to a position that scores better. Of positions that tie, it has the last.
+4. Tidying a tidied script, with the same score and settings, changes nothing.
+5. The reported growth is exactly how many more items the script removes and adds.
+6. Tidying always finishes, whatever the score.
