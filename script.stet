@@ -1,0 +1,94 @@
+// What an edit script is, and what makes one correct.
+
+part of readable
+
+// A place in both sequences, as the number of items of each that come before it.
+pub data Position { before: Size, after: Size }
+
+// Replaces the first sequence's items from `start` to `end` with the second's. Either side may be
+// empty. A script is a list of changes in order, and the items that it keeps between two changes
+// are a match.
+pub data Change { start: Position, end: Position }
+
+// Why a script doesn't turn the first sequence into the second.
+// - `:out_of_range` has a position that's past the end of a sequence.
+// - `:out_of_order` has a position that's earlier than the one before it in the script.
+// - `:mismatch` has the start of a stretch that the script keeps, though the sequences differ in
+//   it.
+pub type InvalidScript = out_of_range(Position) | out_of_order(Position) | mismatch(Position)
+
+InvalidScript is Shown {
+  fn text(self) -> Text {
+    match self {
+      :out_of_range(at) => "the script goes past the end of a sequence, to {at.label()}"
+      :out_of_order(at) => "the script goes backward, to {at.label()}"
+      :mismatch(at) => "the sequences differ in what the script keeps from {at.label()}"
+    }
+  }
+}
+
+const origin = Position { before: 0, after: 0 }
+
+fn Position.label(self) -> Text { "position {@before} before and {@after} after" }
+
+fn Position.is_at_most(self, other: Position) -> Bool {
+  @before <= other.before and @after <= other.after
+}
+
+data Sequences<T> { before: [T], after: [T] }
+
+fn Sequences.end(self) -> Position { Position { before: @before.size, after: @after.size } }
+
+// A script of n changes has n + 1 matches, which may be empty. Match i comes just before change i.
+fn match_start(script: [Change], index: Size) -> Position {
+  if index == 0 { origin } else { script[index - 1].end }
+}
+
+fn Sequences.match_end(self, script: [Change], index: Size) -> Position {
+  if index == script.size { @end() } else { script[index].start }
+}
+
+fn Sequences.validate<T: Equal>(self, script: [Change]) fails InvalidScript {
+  claim succeeds == @is_correct(script)
+
+  for index, change in script {
+    @validate_match(match_start(script, index), change.start)
+    @validate_range(change.start, change.end)
+  }
+
+  @validate_match(match_start(script, script.size), @end())
+}
+
+fn Sequences.validate_range(self, start: Position, end: Position) fails InvalidScript {
+  if not end.is_at_most(@end()) { fail :out_of_range(end) }
+  if not start.is_at_most(end) { fail :out_of_order(end) }
+}
+
+fn Sequences.validate_match<T: Equal>(self, start: Position, end: Position) fails InvalidScript {
+  claim succeeds == @is_match(start, end)
+
+  @validate_range(start, end)
+  if @before[start.before..end.before] != @after[start.after..end.after] { fail :mismatch(start) }
+}
+
+// Whether both sequences have the same items from `start` to `end`.
+spec fn Sequences.is_match<T: Equal>(self, start: Position, end: Position) -> Bool {
+  start.is_at_most(end)
+    and end.is_at_most(@end())
+    and end.before - start.before == end.after - start.after
+    and every i in start.before..end.before { @before[i] == @after[i - start.before + start.after] }
+}
+
+// Whether a script is correct for the parts of the sequences that come before `end`.
+spec fn Sequences.is_correct_to<T: Equal>(self, script: [Change], end: Position) -> Bool {
+  @is_match(if script.size == 0 { origin } else { script[script.size - 1].end }, end)
+    and every i, change in script {
+      change.start.is_at_most(change.end)
+        and change.end.is_at_most(@end())
+        and @is_match(if i == 0 { origin } else { script[i - 1].end }, change.start)
+    }
+}
+
+spec fn Sequences.is_correct<T: Equal>(self, script: [Change]) -> Bool {
+  @is_correct_to(script, @end())
+}
