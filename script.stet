@@ -35,6 +35,16 @@ fn Position.is_at_most(self, other: Position) -> Bool {
   @before <= other.before and @after <= other.after
 }
 
+pub fn Change.removed_count(self) -> Int { @end.before - @start.before }
+pub fn Change.added_count(self) -> Int { @end.after - @start.after }
+
+// The number of items that a script removes, plus the number that it adds.
+pub fn length(script: [Change]) -> Int {
+  claim result == edited_items(script)
+
+  script.sum(change => change.removed_count() + change.added_count())
+}
+
 data Sequences<T> { before: [T], after: [T] }
 
 fn Sequences.end(self) -> Position { Position { before: @before.size, after: @after.size } }
@@ -91,4 +101,10 @@ spec fn Sequences.is_correct_to<T: Equal>(self, script: [Change], end: Position)
 
 spec fn Sequences.is_correct<T: Equal>(self, script: [Change]) -> Bool {
   @is_correct_to(script, @end())
+}
+
+spec fn edited_items(script: [Change]) -> Int {
+  script.sum(
+    change => change.end.before - change.start.before + change.end.after - change.start.after
+  )
 }
