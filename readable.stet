@@ -2,14 +2,19 @@
 
 pub module
 
-part script, merge
+part script, boundaries, slide, merge
 
 // `growth` is how many more items the tidied script removes and adds than the given one did.
 pub data Tidied { script: List<Change>, growth: Int }
 
 // Returns a script that makes the same edit as `script`, and is easier to read. It fails if
 // `script` doesn't turn `before` into `after`.
-pub fn tidy<T: Equal>(before: [T], after: [T], script: [Change]) -> Tidied fails InvalidScript {
+pub fn tidy<T: Equal>(
+  before: [T],
+  after: [T],
+  script: [Change],
+  score: fn([T], Size) -> Score,
+) -> Tidied fails InvalidScript {
   claim succeeds == Sequences { before, after }.is_correct(script)
   claim if succeeds { Sequences { before, after }.is_correct(result.script) }
   claim if succeeds {
@@ -19,6 +24,35 @@ pub fn tidy<T: Equal>(before: [T], after: [T], script: [Change]) -> Tidied fails
   sequences = Sequences { before, after }
   sequences.validate(script)
 
-  tidied = sequences.join_touching(script)
+  tidied = sequences.settle(sequences.scores(score), script)
   Tidied { script: tidied, growth: length(tidied) - length(script) }
+}
+
+// Improves a script until that changes nothing, since one improvement can make room for another.
+fn Sequences.settle<T: Equal>(self, scores: Scores, script: [Change]) -> List<Change> {
+  proved require @is_correct(script)
+  claim @is_correct(result)
+
+  var current = copy script
+  while @improved(scores, current) is some(better) {
+    invariant @is_correct(current)
+
+    current = better
+  }
+
+  current
+}
+
+// Returns the result of the first pass that changes the script, or none if it's tidy.
+fn Sequences.improved<T: Equal>(self, scores: Scores, script: [Change]) -> List<Change>? {
+  proved require @is_correct(script)
+  claim if result is some(better) { @is_correct(better) }
+
+  joined = @join_touching(script)
+  if joined.size < script.size { return joined }
+
+  slid = @slide_all(scores, script)
+  if slid != script { return slid }
+
+  none
 }

@@ -1,9 +1,14 @@
 import readable
 import ./marks
 
+// Only the start of a word and the ends of the text are natural.
+fn after_spaces(chars: [Char], at: Size) -> readable.Score {
+  if at == 0 or at == chars.size or chars[at - 1] == ' ' { 1 } else { 0 }
+}
+
 fn tidied(marked: Str) -> Text {
   example = marks.parse(marked)
-  example.marked(readable.tidy(example.before, example.after, example.script).script)
+  example.marked(readable.tidy(example.before, example.after, example.script, after_spaces).script)
 }
 
 test "changes that touch become one, with the removal first" {
@@ -12,10 +17,37 @@ test "changes that touch become one, with the removal first" {
 
 test "empty changes are dropped" {
   example = marks.parse("[]a<>b[]")
-  result = readable.tidy(example.before, example.after, example.script)
+  result = readable.tidy(example.before, example.after, example.script, after_spaces)
   expect result.script.is_empty() and result.growth == 0
 }
 
 test "an incorrect script is refused" {
-  expect readable.tidy("cat".bytes, "cut".bytes, []) fails :mismatch(_)
+  expect readable.tidy("cat".bytes, "cut".bytes, [], (_, _) => 0) fails :mismatch(_)
+}
+
+test "an insertion or a removal slides to its best position, from either side" {
+  expect tidied("a c<ow c>at") == "a <cow >cat"
+  expect tidied("a< cow> cat") == "a <cow >cat"
+  expect tidied("a c[ow c]at") == "a [cow ]cat"
+}
+
+test "a replacement slides only where both of its sides repeat" {
+  expect tidied("a c[ow c]<alf c>at") == "a [cow ]<calf >cat"
+  expect tidied("a[ cow]<sp> cat") == "a[ cow]<sp> cat"
+}
+
+test "of positions that tie, the last wins" {
+  expect tidied("x<a>aaay") == "xaaa<a>y"
+  expect tidied("<ha >ha ha ho") == "ha ha <ha >ho"
+}
+
+test "changes that slide into each other are joined" {
+  expect tidied("x<a>a<a>a<a>ay") == "xaaa<aaa>y"
+}
+
+test "scores at the ends of their range don't overflow" {
+  example = marks.parse("x[ab]<aab>aay")
+  extreme = each(i32.min_value(), i32.max_value())
+  result = readable.tidy(example.before, example.after, example.script, (_, _) => extreme)
+  expect example.marked(result.script) == "xa[ba]<aba>ay"
 }

@@ -1,0 +1,33 @@
+// How natural the boundaries are at which a script cuts the sequences.
+
+part of readable
+
+// How natural it is to start or end a change at some boundary between two items. Higher is better.
+// A boundary that scores above 0 is natural, and any other is awkward.
+pub type Score = i32
+
+// The score of every boundary of each sequence, including its two ends. Asking for each just once
+// means that a change can't be sent back and forth by a function whose answers vary.
+data Scores { before: List<Score>, after: List<Score> }
+
+fn Sequences.scores(self, score: fn([T], Size) -> Score) -> Scores {
+  claim result.before.size == @before.size + 1 and result.after.size == @after.size + 1
+  claim every at, each in result.before { each == score(@before, at) }
+  claim every at, each in result.after { each == score(@after, at) }
+
+  Scores {
+    before: List.filled_by(@before.size + 1, at => score(@before, at)),
+    after: List.filled_by(@after.size + 1, at => score(@after, at)),
+  }
+}
+
+// What a change would score if it were moved by `shift` items: the total for both ends of what it
+// removes, and both ends of what it adds.
+fn Scores.of_change(self, change: Change, shift: Int) -> Int {
+  span_score(@before, change.start.before + shift, change.end.before + shift)
+    + span_score(@after, change.start.after + shift, change.end.after + shift)
+}
+
+fn span_score(scores: [Score], start: Int, end: Int) -> Int {
+  if start == end { 0 } else { Int(scores[start]) + scores[end] }
+}
