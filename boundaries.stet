@@ -31,3 +31,17 @@ fn Scores.of_change(self, change: Change, shift: Int) -> Int {
 fn span_score(scores: [Score], start: Int, end: Int) -> Int {
   if start == end { 0 } else { Int(scores[start]) + scores[end] }
 }
+
+// Whether a change only adds or only removes, and does so between natural boundaries, as a new
+// paragraph does. It reads well as it is, so it isn't spoiled for the sake of having fewer changes.
+fn Scores.is_whole_block(self, change: Change) -> Bool {
+  if change.removed_count() == 0 {
+    is_natural_span(@after, change.start.after, change.end.after)
+  } else {
+    change.added_count() == 0 and is_natural_span(@before, change.start.before, change.end.before)
+  }
+}
+
+fn is_natural_span(scores: [Score], start: Size, end: Size) -> Bool {
+  scores[start] > 0 and scores[end] > 0
+}

@@ -48,11 +48,14 @@ fn Sequences.improved<T: Equal>(self, scores: Scores, script: [Change]) -> List<
   proved require @is_correct(script)
   claim if result is some(better) { @is_correct(better) }
 
-  joined = @join_touching(script)
-  if joined.size < script.size { return joined }
+  normalized = @merge_all(scores, script, :touching)
+  if normalized.size < script.size { return normalized }
 
   slid = @slide_all(scores, script)
   if slid != script { return slid }
+
+  joined = @merge_all(scores, script, :reachable)
+  if joined.size < script.size { return joined }
 
   none
 }

@@ -51,3 +51,17 @@ test "scores at the ends of their range don't overflow" {
   result = readable.tidy(example.before, example.after, example.script, (_, _) => extreme)
   expect example.marked(result.script) == "xa[ba]<aba>ay"
 }
+
+test "a change with no natural position slides to join a neighbor" {
+  expect tidied("x<y>ab<zab>w") == "x<yabz>abw"
+  expect tidied("x [abz]ab<y>w") == "x ab[zab]<y>w"
+}
+
+test "an insertion that was scattered among matching letters is gathered" {
+  expect tidied("<s>c<r>a<p i>t<, cat>") == "<scrap it, >cat"
+}
+
+test "a whole block isn't dragged to a neighbor" {
+  expect tidied("[c]<b>at <hat >on") == "[c]<b>at <hat >on"
+  expect tidied("a [car ]ca[t]<b>") == "a [car ]ca[t]<b>"
+}
