@@ -5,7 +5,8 @@ part of readable
 // Which neighbors a pass merges.
 // - `:touching` have nothing between them.
 // - `:reachable` would touch if one of them slid.
-type Neighbors = touching | reachable
+// - `:around_stray` are separated by a coincidental match, of at most that many items.
+type Neighbors = touching | reachable | around_stray(Size)
 
 // Merges all neighbors of one kind, and drops the changes that do nothing.
 fn Sequences.merge_all<T: Equal>(
@@ -53,8 +54,26 @@ fn Sequences.merge<T: Equal>(
   match kind {
     :touching => if first.end == second.start { first.through(second) } else { none }
     :reachable => @join_by_sliding(scores, first, second)
+    :around_stray(limit) => if scores.is_stray_between(first, second, limit) {
+      first.through(second)
+    } else {
+      none
+    }
   }
 }
+
+// Whether the match between two changes looks like a coincidence, and not like something that the
+// author meant to keep.
+fn Scores.is_stray_between(self, first: Change, second: Change, limit: Size) -> Bool {
+  gap = second.start.before - first.end.before
+  is_tiny = gap <= limit and gap <= first.longer_side() and gap <= second.longer_side()
+  is_natural = is_natural_span(@before, first.end.before, second.start.before)
+    and is_natural_span(@after, first.end.after, second.start.after)
+
+  is_tiny and not is_natural and not @is_whole_block(first) and not @is_whole_block(second)
+}
+
+fn Change.longer_side(self) -> Int { max(@removed_count(), @added_count()) }
 
 // Tries sliding the first change forward, and then the second one back.
 fn Sequences.join_by_sliding<T: Equal>(

@@ -9,11 +9,16 @@ pub data Tidied { script: List<Change>, growth: Int }
 
 // Returns a script that makes the same edit as `script`, and is easier to read. It fails if
 // `script` doesn't turn `before` into `after`.
+//
+// `score(items, at)` rates the boundary just before `items[at]`. It's called once for each boundary
+// of each sequence, from 0 to `items.size`. `swallow_up_to` is the number of items in the longest
+// match that may be swallowed, so with 0 the script never grows.
 pub fn tidy<T: Equal>(
   before: [T],
   after: [T],
   script: [Change],
   score: fn([T], Size) -> Score,
+  swallow_up_to: Size = 3,
 ) -> Tidied fails InvalidScript {
   claim succeeds == Sequences { before, after }.is_correct(script)
   claim if succeeds { Sequences { before, after }.is_correct(result.script) }
@@ -24,17 +29,22 @@ pub fn tidy<T: Equal>(
   sequences = Sequences { before, after }
   sequences.validate(script)
 
-  tidied = sequences.settle(sequences.scores(score), script)
+  tidied = sequences.settle(sequences.scores(score), script, swallow_up_to)
   Tidied { script: tidied, growth: length(tidied) - length(script) }
 }
 
 // Improves a script until that changes nothing, since one improvement can make room for another.
-fn Sequences.settle<T: Equal>(self, scores: Scores, script: [Change]) -> List<Change> {
+fn Sequences.settle<T: Equal>(
+  self,
+  scores: Scores,
+  script: [Change],
+  swallow_up_to: Size,
+) -> List<Change> {
   proved require @is_correct(script)
   claim @is_correct(result)
 
   var current = copy script
-  while @improved(scores, current) is some(better) {
+  while @improved(scores, current, swallow_up_to) is some(better) {
     invariant @is_correct(current)
 
     current = better
@@ -44,7 +54,12 @@ fn Sequences.settle<T: Equal>(self, scores: Scores, script: [Change]) -> List<Ch
 }
 
 // Returns the result of the first pass that changes the script, or none if it's tidy.
-fn Sequences.improved<T: Equal>(self, scores: Scores, script: [Change]) -> List<Change>? {
+fn Sequences.improved<T: Equal>(
+  self,
+  scores: Scores,
+  script: [Change],
+  swallow_up_to: Size,
+) -> List<Change>? {
   proved require @is_correct(script)
   claim if result is some(better) { @is_correct(better) }
 
@@ -56,6 +71,10 @@ fn Sequences.improved<T: Equal>(self, scores: Scores, script: [Change]) -> List<
 
   joined = @merge_all(scores, script, :reachable)
   if joined.size < script.size { return joined }
+
+  // This comes last, because it's the only pass that makes the script longer.
+  swallowed = @merge_all(scores, script, :around_stray(swallow_up_to))
+  if swallowed.size < script.size { return swallowed }
 
   none
 }

@@ -65,3 +65,39 @@ test "a whole block isn't dragged to a neighbor" {
   expect tidied("[c]<b>at <hat >on") == "[c]<b>at <hat >on"
   expect tidied("a [car ]ca[t]<b>") == "a [car ]ca[t]<b>"
 }
+
+fn growth(marked: Str, swallow_up_to: Size) -> Int {
+  example = marks.parse(marked)
+  readable.tidy(example.before, example.after, example.script, after_spaces, swallow_up_to).growth
+}
+
+test "a stray letter between two rewrites is swallowed, which costs two edits" {
+  expect tidied("[c]<b>a[t]<g>") == "[cat]<bag>"
+  expect growth("[c]<b>a[t]<g>", 3) == 2
+}
+
+test "a match is kept if it's longer than the limit" {
+  expect growth("[c]<b>a[t]<g>", 0) == 0
+  expect growth("[abcd]<e>fghi[j]<klmn>", 3) == 0
+  expect growth("[abcd]<e>fghi[j]<klmn>", 4) == 8
+}
+
+test "a match is kept if it's longer than either change beside it" {
+  expect growth("[a]<b>cd[ef]<g>", 3) == 0
+  expect growth("[ef]<g>cd[a]<b>", 3) == 0
+}
+
+test "swallowing one match can make an earlier one look tiny" {
+  expect tidied("[ab]<c>de[f]<g>h[i]<j>") == "[abdefhi]<cdeghj>"
+}
+
+test "a match is kept if it's natural in both sequences" {
+  expect growth("[cat ]<dog >a [x]<yz>", 3) == 0
+  expect growth("[cat ]<dog>a [x]<yz>", 3) == 4
+  expect growth("[cat]<dog >a [x]<yz>", 3) == 4
+}
+
+test "a match beside a whole block is kept" {
+  expect tidied("<big >c[at]<ow>") == "<big >c[at]<ow>"
+  expect tidied("[ca]<do>t [big ]x") == "[ca]<do>t [big ]x"
+}
