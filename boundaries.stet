@@ -11,7 +11,7 @@ pub type Score = i32
 data Scores { before: List<Score>, after: List<Score> }
 
 fn Sequences.scores(self, score: fn([T], Size) -> Score) -> Scores {
-  claim result.before.size == @before.size + 1 and result.after.size == @after.size + 1
+  claim @is_covered_by(result)
   claim every at, each in result.before { each == score(@before, at) }
   claim every at, each in result.after { each == score(@after, at) }
 
@@ -44,4 +44,8 @@ fn Scores.is_whole_block(self, change: Change) -> Bool {
 
 fn is_natural_span(scores: [Score], start: Size, end: Size) -> Bool {
   scores[start] > 0 and scores[end] > 0
+}
+
+spec fn Sequences.is_covered_by(self, scores: Scores) -> Bool {
+  scores.before.size == @before.size + 1 and scores.after.size == @after.size + 1
 }

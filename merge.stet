@@ -17,18 +17,25 @@ fn Sequences.merge_all<T: Equal>(
 ) -> List<Change> {
   proved require @is_correct(script)
   claim @is_correct(result)
+  claim if kind is :touching and result.size >= script.size { are_apart(script) }
 
   var done = List<Change>()
   for index, change in script {
     invariant @is_correct_to(done, match_start(script, index))
+    invariant done.size <= index
+    invariant if kind is :touching and done.size == index {
+      done == script[..index] and are_apart(done)
+    }
 
     if change.start == change.end { continue }
 
     // A merged change may qualify where its parts didn't, so it's tried against the earlier ones.
     var current = change
+    spec earlier = done
     while done.last() is some(previous) and @merge(scores, previous, current, kind) is some(both) {
       invariant @is_correct_to(done, current.start)
       invariant current.start.is_at_most(current.end) and @is_match(current.end, change.end)
+      invariant done.size < index or (done == earlier and current == change)
 
       current = both
       _ = done.pop()
@@ -102,4 +109,11 @@ spec fn Sequences.are_neighbors<T: Equal>(self, first: Change, second: Change) -
     and @is_match(first.end, second.start)
     and second.start.is_at_most(second.end)
     and second.end.is_at_most(@end())
+}
+
+// Whether every change does something, and keeps at least one item between it and the next.
+spec fn are_apart(script: [Change]) -> Bool {
+  every i, change in script {
+    change.start != change.end and (i == 0 or script[i - 1].end != change.start)
+  }
 }

@@ -20,8 +20,11 @@ pub fn tidy<T: Equal>(
   score: fn([T], Size) -> Score,
   swallow_up_to: Size = 3,
 ) -> Tidied fails InvalidScript {
-  claim succeeds == Sequences { before, after }.is_correct(script)
-  claim if succeeds { Sequences { before, after }.is_correct(result.script) }
+  spec given = Sequences { before, after }
+
+  claim succeeds == given.is_correct(script)
+  claim if succeeds { given.is_correct(result.script) and are_apart(result.script) }
+  claim if succeeds { given.are_best_placed(given.scores(score), result.script) }
   claim if succeeds {
     result.growth == edited_items(result.script) - edited_items(script)
   }
@@ -40,8 +43,8 @@ fn Sequences.settle<T: Equal>(
   script: [Change],
   swallow_up_to: Size,
 ) -> List<Change> {
-  proved require @is_correct(script)
-  claim @is_correct(result)
+  proved require @is_correct(script) and @is_covered_by(scores)
+  claim @is_correct(result) and are_apart(result) and @are_best_placed(scores, result)
 
   var current = copy script
   while @improved(scores, current, swallow_up_to) is some(better) {
@@ -60,8 +63,9 @@ fn Sequences.improved<T: Equal>(
   script: [Change],
   swallow_up_to: Size,
 ) -> List<Change>? {
-  proved require @is_correct(script)
+  proved require @is_correct(script) and @is_covered_by(scores)
   claim if result is some(better) { @is_correct(better) }
+  claim if result is none { are_apart(script) and @are_best_placed(scores, script) }
 
   normalized = @merge_all(scores, script, :touching)
   if normalized.size < script.size { return normalized }

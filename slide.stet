@@ -5,12 +5,17 @@ part of readable
 
 // Moves each change to its best position between its neighbors.
 fn Sequences.slide_all<T: Equal>(self, scores: Scores, script: [Change]) -> List<Change> {
-  proved require @is_correct(script)
+  proved require @is_correct(script) and @is_covered_by(scores)
   claim @is_correct(result)
+  claim if result == script and are_apart(script) { @are_best_placed(scores, script) }
 
   var slid = copy script
   for index in 0..script.size {
     invariant slid.size == script.size and @is_correct(slid)
+    invariant slid[index..] == script[index..]
+    invariant if slid == script and are_apart(script) {
+      every i in 0..index { @is_best_placed(scores, script, i) }
+    }
 
     change = slid[index]
     floor = match_start(slid, index)
@@ -33,7 +38,7 @@ fn Sequences.best_shift<T: Equal>(
   floor: Position,
   ceiling: Position,
 ) -> Int {
-  proved require @fits(change, floor, ceiling)
+  proved require @fits(change, floor, ceiling) and @is_covered_by(scores)
   claim @can_slide(change, result, floor, ceiling)
   claim every shift: Int {
     if @can_slide(change, shift, floor, ceiling) { scores.prefers(change, result, shift) }
@@ -114,4 +119,22 @@ spec fn Sequences.can_slide<T: Equal>(
 spec fn Scores.prefers(self, change: Change, chosen: Int, other: Int) -> Bool {
   @of_change(change, chosen) > @of_change(change, other)
     or (@of_change(change, chosen) == @of_change(change, other) and chosen >= other)
+}
+
+// Whether a change's position is preferred to every other that it could slide to.
+spec fn Sequences.is_best_placed<T: Equal>(
+  self,
+  scores: Scores,
+  script: [Change],
+  index: Int,
+) -> Bool {
+  floor = if index == 0 { origin } else { script[index - 1].end }
+  ceiling = if index + 1 == script.size { @end() } else { script[index + 1].start }
+  every shift: Int {
+    if @can_slide(script[index], shift, floor, ceiling) { scores.prefers(script[index], 0, shift) }
+  }
+}
+
+spec fn Sequences.are_best_placed<T: Equal>(self, scores: Scores, script: [Change]) -> Bool {
+  every index in 0..script.size { @is_best_placed(scores, script, index) }
 }
