@@ -45,10 +45,13 @@ fn Sequences.settle<T: Equal>(
 ) -> List<Change> {
   proved require @is_correct(script) and @is_covered_by(scores)
   claim @is_correct(result) and are_apart(result) and @are_best_placed(scores, result)
+  claim @improved(scores, result, swallow_up_to) is none
+  claim if @improved(scores, script, swallow_up_to) is none { result == script }
 
   var current = copy script
   while @improved(scores, current, swallow_up_to) is some(better) {
     invariant @is_correct(current)
+    invariant if @improved(scores, script, swallow_up_to) is none { current == script }
 
     current = better
   }

@@ -1,0 +1,64 @@
+// Laws about the package as its users see it. This file is only here for its proofs.
+import ./readable { Change, Score }
+
+// Stands for any score at all, by looking its answers up in two arbitrary tables.
+pub data ScoreTables { before: List<Score>, after: List<Score> }
+
+fn tidy_with(
+  before: [Int],
+  after: [Int],
+  script: [Change],
+  tables: ScoreTables,
+  limit: Size,
+) -> readable.Tidied {
+  readable.tidy(
+    before,
+    after,
+    script,
+    (items, at) => if items == before { tables.before[at] } else { tables.after[at] },
+    limit,
+  )
+}
+
+pub fn tidying_twice_changes_nothing(
+  before: [Int],
+  after: [Int],
+  script: [Change],
+  tables: ScoreTables,
+  limit: Size,
+) -> Bool {
+  claim result
+
+  once = tidy_with(before, after, script, tables, limit) catch _ { return true }
+  twice = tidy_with(before, after, once.script, tables, limit) catch _ { return false }
+  twice.script == once.script and twice.growth == 0
+}
+
+// Carries out the tidied script, keeping the items of `before` wherever it has no change.
+pub fn tidied_script_rebuilds_after(
+  before: [Int],
+  after: [Int],
+  script: [Change],
+  tables: ScoreTables,
+  limit: Size,
+) -> Bool {
+  claim result
+
+  tidied = tidy_with(before, after, script, tables, limit) catch _ { return true }
+  var rebuilt = List<Int>(), done = readable.Position { before: 0, after: 0 }
+  for index, change in tidied.script {
+    invariant if index == 0 {
+      done.before == 0 and done.after == 0
+    } else {
+      done == tidied.script[index - 1].end
+    }
+
+    invariant rebuilt == after[..done.after]
+
+    rebuilt.extend(before[done.before..change.start.before])
+    rebuilt.extend(after[change.start.after..change.end.after])
+    done = change.end
+  }
+
+  rebuilt + before[done.before..] == after
+}
