@@ -17,11 +17,13 @@ fn Sequences.merge_all<T: Equal>(
 ) -> List<Change> {
   proved require @is_correct(script)
   claim @is_correct(result)
+  claim only_grew(edited_items(script), edited_items(result), kind.may_grow())
   claim if kind is :touching and result.size >= script.size { are_apart(script) }
 
   var done = List<Change>()
   for index, change in script {
     invariant @is_correct_to(done, match_start(script, index))
+    invariant only_grew(edited_items(script[..index]), edited_items(done), kind.may_grow())
     invariant done.size <= index
     invariant if kind is :touching and done.size == index {
       done == script[..index] and are_apart(done)
@@ -36,6 +38,11 @@ fn Sequences.merge_all<T: Equal>(
       invariant @is_correct_to(done, current.start)
       invariant current.start.is_at_most(current.end) and @is_match(current.end, change.end)
       invariant done.size < index or (done == earlier and current == change)
+      invariant only_grew(
+        edited_items(earlier) + change.edited_items(),
+        edited_items(done) + current.edited_items(),
+        kind.may_grow(),
+      )
 
       current = both
       _ = done.pop()
@@ -56,7 +63,14 @@ fn Sequences.merge<T: Equal>(
   kind: Neighbors,
 ) -> Change? {
   proved require @are_neighbors(first, second)
-  claim if result is some(both) { @fits(both, first.start, second.end) }
+  claim if result is some(both) {
+    @fits(both, first.start, second.end)
+      and only_grew(
+        first.edited_items() + second.edited_items(),
+        both.edited_items(),
+        kind.may_grow(),
+      )
+  }
 
   match kind {
     :touching => if first.end == second.start { first.through(second) } else { none }

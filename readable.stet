@@ -2,7 +2,7 @@
 
 pub module
 
-part script, boundaries, slide, merge
+part script, boundaries, slide, merge, proofs/progress
 
 // `growth` is how many more items the tidied script removes and adds than the given one did.
 pub data Tidied { script: List<Change>, growth: Int }
@@ -29,6 +29,12 @@ pub fn tidy<T: Equal>(
     result.growth == edited_items(result.script) - edited_items(script)
   }
 
+  claim if succeeds {
+    result.growth >= 0 and (swallow_up_to > 0 or result.growth == 0)
+  }
+
+  claim terminates
+
   sequences = Sequences { before, after }
   sequences.validate(script)
 
@@ -47,11 +53,15 @@ fn Sequences.settle<T: Equal>(
   claim @is_correct(result) and are_apart(result) and @are_best_placed(scores, result)
   claim @improved(scores, result, swallow_up_to) is none
   claim if @improved(scores, script, swallow_up_to) is none { result == script }
+  claim only_grew(edited_items(script), edited_items(result), swallow_up_to > 0)
+  claim terminates
 
   var current = copy script
   while @improved(scores, current, swallow_up_to) is some(better) {
     invariant @is_correct(current)
     invariant if @improved(scores, script, swallow_up_to) is none { current == script }
+    invariant only_grew(edited_items(script), edited_items(current), swallow_up_to > 0)
+    decreases (current.size, scores.total_slack(current))
 
     current = better
   }
@@ -67,7 +77,12 @@ fn Sequences.improved<T: Equal>(
   swallow_up_to: Size,
 ) -> List<Change>? {
   proved require @is_correct(script) and @is_covered_by(scores)
-  claim if result is some(better) { @is_correct(better) }
+  claim if result is some(better) {
+    @is_correct(better)
+      and scores.is_progress(script, better)
+      and only_grew(edited_items(script), edited_items(better), swallow_up_to > 0)
+  }
+
   claim if result is none { are_apart(script) and @are_best_placed(scores, script) }
 
   normalized = @merge_all(scores, script, :touching)

@@ -103,8 +103,6 @@ spec fn Sequences.is_correct<T: Equal>(self, script: [Change]) -> Bool {
   @is_correct_to(script, @end())
 }
 
-spec fn edited_items(script: [Change]) -> Int {
-  script.sum(
-    change => change.end.before - change.start.before + change.end.after - change.start.after
-  )
-}
+spec fn Change.edited_items(self) -> Int { @end.before - @start.before + @end.after - @start.after }
+
+spec fn edited_items(script: [Change]) -> Int { script.sum(change => change.edited_items()) }

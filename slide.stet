@@ -6,13 +6,15 @@ part of readable
 // Moves each change to its best position between its neighbors.
 fn Sequences.slide_all<T: Equal>(self, scores: Scores, script: [Change]) -> List<Change> {
   proved require @is_correct(script) and @is_covered_by(scores)
-  claim @is_correct(result)
+  claim @is_correct(result) and edited_items(result) == edited_items(script)
+  claim result == script or scores.is_progress(script, result)
   claim if result == script and are_apart(script) { @are_best_placed(scores, script) }
 
   var slid = copy script
   for index in 0..script.size {
     invariant slid.size == script.size and @is_correct(slid)
-    invariant slid[index..] == script[index..]
+    invariant slid[index..] == script[index..] and edited_items(slid) == edited_items(script)
+    invariant slid == script or scores.is_progress(script, slid)
     invariant if slid == script and are_apart(script) {
       every i in 0..index { @is_best_placed(scores, script, i) }
     }

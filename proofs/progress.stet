@@ -1,0 +1,36 @@
+// The terms in which tidying is proved to finish, and never to shorten a script.
+
+part of readable
+
+// Each pass either leaves fewer changes, or moves some to positions that they prefer.
+spec fn Scores.is_progress(self, script: [Change], next: [Change]) -> Bool {
+  next.size < script.size
+    or (next.size == script.size and @total_slack(next) < @total_slack(script))
+}
+
+spec fn Scores.total_slack(self, script: [Change]) -> Int {
+  claim result >= 0
+
+  script.sum(change => @slack(change))
+}
+
+// How far a change is from the highest score and the last position that the types allow. One point
+// of score outweighs any distance, so this falls whenever a change slides.
+spec fn Scores.slack(self, change: Change) -> Int {
+  claim result >= 0
+
+  score = side_score(@before, change.start.before, change.end.before)
+    + side_score(@after, change.start.after, change.end.after)
+  ((1 << 33) - score) * (1 << 57) + (1 << 56) - change.start.before
+}
+
+// Unlike `span_score`, this has a value even for a span that's out of range.
+spec fn side_score(scores: [Score], start: Int, end: Int) -> Int {
+  if 0 <= start < end < scores.size { Int(scores[start]) + scores[end] } else { 0 }
+}
+
+spec fn only_grew(was: Int, now: Int, may_grow: Bool) -> Bool {
+  if may_grow { now >= was } else { now == was }
+}
+
+spec fn Neighbors.may_grow(self) -> Bool { self is :around_stray(limit) and limit > 0 }
