@@ -15,7 +15,7 @@ fn Sequences.merge_all<T: Equal>(
   script: [Change],
   kind: Neighbors,
 ) -> List<Change> {
-  proved require @is_correct(script)
+  proved require @is_correct(script) and @is_covered_by(scores)
   claim @is_correct(result)
   claim only_grew(edited_items(script), edited_items(result), kind.may_grow())
   claim if kind is :touching and result.size >= script.size { are_apart(script) }
@@ -62,7 +62,7 @@ fn Sequences.merge<T: Equal>(
   second: Change,
   kind: Neighbors,
 ) -> Change? {
-  proved require @are_neighbors(first, second)
+  proved require @are_neighbors(first, second) and @is_covered_by(scores)
   claim if result is some(both) {
     @fits(both, first.start, second.end)
       and only_grew(
@@ -103,7 +103,7 @@ fn Sequences.join_by_sliding<T: Equal>(
   first: Change,
   second: Change,
 ) -> Change? {
-  proved require @are_neighbors(first, second)
+  proved require @are_neighbors(first, second) and @is_covered_by(scores)
   claim if result is some(both) { @fits(both, first.start, second.end) }
 
   gap = second.start.before - first.end.before
@@ -119,10 +119,7 @@ fn Sequences.join_by_sliding<T: Equal>(
 fn Change.through(self, last: Change) -> Change { Change { start: @start, end: last.end } }
 
 spec fn Sequences.are_neighbors<T: Equal>(self, first: Change, second: Change) -> Bool {
-  first.start.is_at_most(first.end)
-    and @is_match(first.end, second.start)
-    and second.start.is_at_most(second.end)
-    and second.end.is_at_most(@end())
+  @contains(first) and @is_match(first.end, second.start) and @contains(second)
 }
 
 // Whether every change does something, and keeps at least one item between it and the next.

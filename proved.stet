@@ -4,20 +4,21 @@ import ./readable { Change, Score }
 // Stands for any score at all, by looking its answers up in two arbitrary tables.
 pub data ScoreTables { before: List<Score>, after: List<Score> }
 
-fn tidy_with(
+// The default only makes this answer for tables of any size.
+fn ScoreTables.score(self, is_before: Bool, at: Size) -> Score {
+  (if is_before { @before.get(at) } else { @after.get(at) }) else 0
+}
+
+pub fn tidy_with(
   before: [Int],
   after: [Int],
   script: [Change],
   tables: ScoreTables,
   limit: Size,
 ) -> readable.Tidied {
-  readable.tidy(
-    before,
-    after,
-    script,
-    (items, at) => if items == before { tables.before[at] } else { tables.after[at] },
-    limit,
-  )
+  claim never panics
+
+  readable.tidy(before, after, script, (items, at) => tables.score(items == before, at), limit)
 }
 
 pub fn tidying_twice_changes_nothing(

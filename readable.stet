@@ -39,7 +39,7 @@ pub fn tidy<T: Equal>(
   sequences.validate(script)
 
   tidied = sequences.settle(sequences.scores(score), script, swallow_up_to)
-  Tidied { script: tidied, growth: length(tidied) - length(script) }
+  Tidied { script: tidied, growth: sequences.length(tidied) - sequences.length(script) }
 }
 
 // Improves a script until that changes nothing, since one improvement can make room for another.

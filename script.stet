@@ -39,10 +39,20 @@ pub fn Change.removed_count(self) -> Int { @end.before - @start.before }
 pub fn Change.added_count(self) -> Int { @end.after - @start.after }
 
 // The number of items that a script removes, plus the number that it adds.
-pub fn length(script: [Change]) -> Int {
+fn Sequences.length<T: Equal>(self, script: [Change]) -> Int {
+  proved require @is_correct(script)
+  claim 0 <= result <= @before.size + @after.size
   claim result == edited_items(script)
 
-  script.sum(change => change.removed_count() + change.added_count())
+  var total = 0
+  for index, change in script {
+    invariant total == edited_items(script[..index])
+    invariant 0 <= total <= match_start(script, index).before + match_start(script, index).after
+
+    total += change.removed_count() + change.added_count()
+  }
+
+  total
 }
 
 data Sequences<T> { before: [T], after: [T] }
@@ -89,13 +99,15 @@ spec fn Sequences.is_match<T: Equal>(self, start: Position, end: Position) -> Bo
     and every i in start.before..end.before { @before[i] == @after[i - start.before + start.after] }
 }
 
+spec fn Sequences.contains(self, change: Change) -> Bool {
+  change.start.is_at_most(change.end) and change.end.is_at_most(@end())
+}
+
 // Whether a script is correct for the parts of the sequences that come before `end`.
 spec fn Sequences.is_correct_to<T: Equal>(self, script: [Change], end: Position) -> Bool {
   @is_match(if script.size == 0 { origin } else { script[script.size - 1].end }, end)
     and every i, change in script {
-      change.start.is_at_most(change.end)
-        and change.end.is_at_most(@end())
-        and @is_match(if i == 0 { origin } else { script[i - 1].end }, change.start)
+      @contains(change) and @is_match(if i == 0 { origin } else { script[i - 1].end }, change.start)
     }
 }
 

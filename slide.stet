@@ -61,7 +61,7 @@ fn Sequences.best_shift<T: Equal>(
 
 // How far back a change can slide, without its start passing `floor`.
 fn Sequences.room_behind<T: Equal>(self, change: Change, floor: Position) -> Int {
-  proved require floor.before <= change.start.before
+  proved require @contains(change) and @is_match(floor, change.start)
   claim 0 <= result <= change.start.before - floor.before
   claim every offset in -result..0 { @repeats_at(change, offset) }
   claim result == change.start.before - floor.before or not @repeats_at(change, -result - 1)
@@ -73,7 +73,7 @@ fn Sequences.room_behind<T: Equal>(self, change: Change, floor: Position) -> Int
 
 // How far forward a change can slide, without its end passing `ceiling`.
 fn Sequences.room_ahead<T: Equal>(self, change: Change, ceiling: Position) -> Int {
-  proved require change.end.before <= ceiling.before
+  proved require @contains(change) and @is_match(change.end, ceiling)
   claim 0 <= result <= ceiling.before - change.end.before
   claim every offset in 0..result { @repeats_at(change, offset) }
   claim result == ceiling.before - change.end.before or not @repeats_at(change, result)
