@@ -1,0 +1,115 @@
+// Scores for prose, to pass to `readable.tidy`. The edges of paragraphs, lines and sentences are
+// natural. Of the other boundaries, those between words are the least awkward.
+
+pub module
+
+import unicode
+import ./readable { Score }
+
+// A start beats the matching end, so that a change takes the space after it and not the one before.
+table Boundary       | score: Score {
+  text_edge          | 100
+  paragraph_start    | 80
+  line_start         | 60
+  sentence_start     | 50
+  line_end           | 20
+  sentence_end       | 10
+  clause_start       | -10
+  word_start         | -20
+  word_end           | -30
+  beside_punctuation | -50
+  inside_word        | -250
+  inside_character   | -1000
+}
+
+// How many characters before a boundary are looked at. It keeps a long run of spaces from being
+// read again for each boundary in it.
+const context_size = 16
+
+// Scores the boundary before `chars[at]`, in a text that's compared by characters.
+pub fn by_char(chars: [Char], at: Size) -> Score {
+  require at <= chars.size
+
+  boundary(chars[..at].last_items(context_size), chars.get(at)).score
+}
+
+// Scores the boundary before `tokens[at]`, in a text that's been cut into words, graphemes or
+// lines. The tokens have to include the text's spaces and line endings.
+pub fn by_token(tokens: [Str], at: Size) -> Score {
+  require at <= tokens.size
+
+  var behind = List<Char>()
+  for token in reverse tokens[..at].last_items(context_size) {
+    if behind.size >= context_size { break }
+    behind = token.last_bytes(4 * context_size).char_list() + behind
+  }
+
+  next = tokens[at..].first_items(context_size).first_where(token => not token.is_empty())
+  boundary(behind.last_items(context_size), first_char(next else "")).score
+}
+
+fn first_char(text: Str) -> Char? {
+  for c in text.chars { return c }
+  none
+}
+
+fn boundary(behind: [Char], ahead: Char?) -> Boundary {
+  previous = behind.last() else return :text_edge
+  next = ahead else return :text_edge
+  if are_one_character(previous, next) { return :inside_character }
+
+  words = trim_end(behind, c => c.is_space())
+  if previous == '\n' {
+    follows_blank_line = behind[words.size..].count(c => c == '\n') > 1
+    return if follows_blank_line and not is_line_break(next) {
+      :paragraph_start
+    } else {
+      :line_start
+    }
+  }
+
+  if is_line_break(next) { return :line_end }
+
+  stop = trim_end(words, is_closer).last() else ' '
+  if next.is_space() {
+    return if ends_sentence(stop) { :sentence_end } else { :word_end }
+  }
+
+  if previous.is_space()
+      or (needs_no_space(stop) and not is_closer(next) and not needs_no_space(next)) {
+    if ends_sentence(stop) { return :sentence_start }
+    return if ends_clause(stop) { :clause_start } else { :word_start }
+  }
+
+  if unicode.is_punctuation_or_symbol(previous) or unicode.is_punctuation_or_symbol(next) {
+    :beside_punctuation
+  } else {
+    :inside_word
+  }
+}
+
+fn trim_end(chars: [Char], is_trimmed: fn(Char) -> Bool) -> [Char] {
+  last = chars.find_last_where(c => not is_trimmed(c)) else return chars[..0]
+  chars[..last + 1]
+}
+
+const zero_width_joiner: Char = '\u{200d}'
+
+// Knows CR LF, accents, skin tones and joined emoji. For all of Unicode's rules, compare graphemes.
+fn are_one_character(previous: Char, next: Char) -> Bool {
+  (previous == '\r' and next == '\n')
+    or previous == zero_width_joiner
+    or next == zero_width_joiner
+    or next is '\u{1f3fb}'..='\u{1f3ff}'
+    or unicode.category(next) is :nonspacing_mark | :spacing_mark | :enclosing_mark
+}
+
+fn is_line_break(c: Char) -> Bool { c is '\n' | '\r' }
+
+fn is_closer(c: Char) -> Bool {
+  c is '"' | '\'' | ')' | ']' | '”' | '’' | '»' | '」' | '』' | '）'
+}
+
+fn ends_sentence(c: Char) -> Bool { c is '.' | '!' | '?' | '…' | '؟' | '।' | '。' | '！' | '？' }
+fn ends_clause(c: Char) -> Bool { c is ',' | ';' | ':' | '،' | '、' | '，' | '；' | '：' }
+fn needs_no_space(c: Char) -> Bool { c is '。' | '！' | '？' | '、' | '，' | '；' | '：' }
