@@ -1,0 +1,87 @@
+// A score for code, outlines and other indented text, to pass to `readable.tidy`. It favors blank
+// lines and the ends of blocks. Cutting a block from its header or its closing line is awkward.
+
+pub module
+
+import ./readable { Score }
+
+// How the nearest lines of text above and below a boundary relate.
+table Boundary     | score: Score {
+  after_block      | 500
+  between_closers  | 200
+  between_siblings | 100
+  after_header     | 0
+  before_closer    | 0
+}
+
+const text_edge_score: Score = 1500
+
+// The first is larger, so that a change takes the blank line after it and not the one before.
+const after_blank_bonus: Score = 700
+const before_blank_bonus: Score = 600
+
+// Each column of indentation costs a point. The cap keeps depth from outweighing anything else.
+const max_depth_penalty = 99
+
+const tab_width = 8
+
+// How many lines are looked at on each side of a boundary. It keeps a long run of blank lines from
+// being read again for each boundary in it.
+const context_size = 16
+
+// Scores the boundary before `lines[at]`. The lines may have their endings or not.
+pub fn by_line(lines: [Str], at: Size) -> Score {
+  require at <= lines.size
+
+  if at == 0 or at == lines.size { return text_edge_score }
+
+  above = lines[..at].last_items(context_size).last_where(line => not line.is_blank()) else ""
+  below = lines[at..].first_items(context_size).first_where(line => not line.is_blank()) else ""
+  bonus = if lines[at].is_blank() {
+    before_blank_bonus
+  } else if lines[at - 1].is_blank() {
+    after_blank_bonus
+  } else {
+    0
+  }
+
+  boundary(above, below).score + bonus - i32(min(indentation(below), max_depth_penalty))
+}
+
+fn boundary(above: Str, below: Str) -> Boundary {
+  if is_closer(below) {
+    if is_closer(above) { :between_closers } else { :before_closer }
+  } else if indentation(below) > indentation(above) {
+    :after_header
+  } else if indentation(below) < indentation(above) or is_closer(above) {
+    :after_block
+  } else {
+    :between_siblings
+  }
+}
+
+fn indentation(line: Str) -> Int {
+  var columns = 0
+  for byte in line.bytes {
+    match byte {
+      ' ' => columns += 1
+      '\t' => columns += tab_width - columns % tab_width
+      else => break
+    }
+  }
+
+  columns
+}
+
+const closing_prefixes: List<Text> = ["}", ")", "]", "</", "else ", "elif ", "except "]
+
+const closing_lines: List<Text> = [
+  "end", "fi", "done", "esac", "else", "else:", "except:", "finally:",
+]
+
+// Whether a line finishes the block above it, or starts that block's next branch.
+fn is_closer(line: Str) -> Bool {
+  text = line.trim()
+  closing_prefixes.any(prefix => text.starts_with(prefix))
+    or closing_lines.any(whole => text == whole)
+}
