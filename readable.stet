@@ -2,7 +2,9 @@
 
 pub module
 
-part script, boundaries, slide, merge, proofs/progress
+part script, boundaries, slide, merge, convert, proofs/progress
+
+import diff
 
 // `growth` is how many more items the tidied script removes and adds than the given one did.
 pub data Tidied { script: List<Change>, growth: Int }

@@ -15,7 +15,13 @@ pub data Change { start: Position, end: Position }
 // - `:out_of_order` has a position that's earlier than the one before it in the script.
 // - `:mismatch` has the start of a stretch that the script keeps, though the sequences differ in
 //   it.
-pub type InvalidScript = out_of_range(Position) | out_of_order(Position) | mismatch(Position)
+// - `:wrong_length` comes only from `from_edits`. It has the place where the steps stop short, or
+//   the start of a step that runs past the end.
+pub type InvalidScript =
+  | out_of_range(Position)
+  | out_of_order(Position)
+  | mismatch(Position)
+  | wrong_length(Position)
 
 InvalidScript is Shown {
   fn text(self) -> Text {
@@ -23,6 +29,7 @@ InvalidScript is Shown {
       :out_of_range(at) => "the script goes past the end of a sequence, to {at.label()}"
       :out_of_order(at) => "the script goes backward, to {at.label()}"
       :mismatch(at) => "the sequences differ in what the script keeps from {at.label()}"
+      :wrong_length(at) => "the steps from {at.label()} don't add up to the items that are left"
     }
   }
 }

@@ -1,0 +1,83 @@
+// Reads scripts in the forms that other sources give, and lays one out for showing.
+
+part of readable
+
+// One step of a script that walks through both sequences, with the number of items that it covers.
+pub type Edit = keep(Size) | remove(Size) | add(Size)
+
+// A run of items that a script treats alike.
+pub type Piece<T> = kept([T]) | removed([T]) | added([T])
+
+// Turns steps into a script, with one change for each step that removes or adds. It fails unless
+// the steps cover all of both sequences, and turn `before` into `after`.
+pub fn from_edits<T: Equal>(before: [T], after: [T], edits: [Edit]) -> List<Change>
+    fails InvalidScript {
+  claim if succeeds { Sequences { before, after }.is_correct(result) }
+
+  sequences = Sequences { before, after }
+  var script = List<Change>(), start = origin
+  for step in edits {
+    if step.before_count() > before.size - start.before
+        or step.after_count() > after.size - start.after {
+      fail :wrong_length(start)
+    }
+
+    end = start.past(step)
+    if step is not :keep(_) { script.push(Change { start, end }) }
+    start = end
+  }
+
+  if start != sequences.end() { fail :wrong_length(start) }
+  sequences.validate(script)
+  script
+}
+
+// Turns the result of `diff.items` into a script, with one change for each item that differs.
+pub fn from_diff(items: [diff.ItemChange]) -> List<Change> {
+  var script = List<Change>(), start = origin
+  for item in items {
+    end = start.past(match item {
+      :same(_, _) => :keep(1)
+      :removed(_) => :remove(1)
+      :added(_) => :add(1)
+    })
+
+    if item is not :same(_, _) { script.push(Change { start, end }) }
+    start = end
+  }
+
+  script
+}
+
+fn Position.past(self, step: Edit) -> Position {
+  Position { before: @before + step.before_count(), after: @after + step.after_count() }
+}
+
+fn Edit.before_count(self) -> Size {
+  if self is :keep(count) | :remove(count) { count } else { 0 }
+}
+
+fn Edit.after_count(self) -> Size {
+  if self is :keep(count) | :add(count) { count } else { 0 }
+}
+
+// Cuts both sequences into the runs that a script keeps, removes and adds, in reading order. No run
+// is empty. It fails if `script` doesn't turn `before` into `after`.
+pub fn pieces<T: Equal>(before: [T], after: [T], script: [Change]) -> List<Piece<T>>
+    fails InvalidScript {
+  from before, after
+
+  Sequences { before, after }.validate(script)
+
+  var runs = List<Piece<T>>(), done = 0
+  for change in script {
+    Change { start, end } = change
+    if done < start.before { runs.push(:kept(before[done..start.before])) }
+    if start.before < end.before { runs.push(:removed(before[start.before..end.before])) }
+    if start.after < end.after { runs.push(:added(after[start.after..end.after])) }
+    done = end.before
+  }
+
+  if done < before.size { runs.push(:kept(before[done..])) }
+  runs
+}
