@@ -3,30 +3,30 @@
 
 part of readable
 
-// Moves each change to its best position between its neighbors.
+// Moves each change to its best position between its neighbors. One that comes just after a change
+// that moved waits for the next pass, by when the two may have been joined.
 fn Sequences.slide_all<T: Equal>(self, scores: Scores, script: [Change]) -> List<Change> {
   proved require @is_correct(script) and @is_covered_by(scores)
   claim @is_correct(result) and edited_items(result) == edited_items(script)
   claim result == script or scores.is_progress(script, result)
-  claim if result == script and are_apart(script) { @are_best_placed(scores, script) }
+  claim if result == script { @are_best_placed(scores, script) }
 
   var slid = copy script
   for index in 0..script.size {
     invariant slid.size == script.size and @is_correct(slid)
     invariant slid[index..] == script[index..] and edited_items(slid) == edited_items(script)
     invariant slid == script or scores.is_progress(script, slid)
-    invariant if slid == script and are_apart(script) {
+    invariant if slid == script {
       every i in 0..index { @is_best_placed(scores, script, i) }
     }
 
+    // Following a neighbor at once would make a row of changes chase each other down a long run, or
+    // each cross all the room that the others left. Either takes quadratic time.
+    if index > 0 and slid[index - 1] != script[index - 1] { continue }
+
     change = slid[index]
-    floor = match_start(slid, index)
-
-    // A change that its neighbor has just reached stays, to be joined to it. Otherwise a row of
-    // changes would chase each other down a long run, one place in each pass.
-    if index > 0 and floor == change.start { continue }
-
-    slid[index] = change.moved(@best_shift(scores, change, floor, @match_end(slid, index + 1)))
+    shift = @best_shift(scores, change, match_start(slid, index), @match_end(slid, index + 1))
+    slid[index] = change.moved(shift)
   }
 
   slid

@@ -1,0 +1,79 @@
+// Tidies long scripts in the shapes that would make a careless pass take quadratic time.
+
+import readable { Edit }
+import readable/indented
+import readable/prose
+
+const count = 200_000
+
+// Far more than any of these takes, and far less than quadratic work would.
+const time_limit = 60s
+
+type Problem = too_slow | wrong_change_count(Size)
+
+fn check(
+  name: Str,
+  expected_changes: Size,
+  work: fn() -> readable.Tidied fails readable.InvalidScript,
+) {
+  start = Clock.monotonic()
+  tidied = work()
+  elapsed = Clock.monotonic() - start
+  Console.print("{name}: {elapsed}")
+  if tidied.script.size != expected_changes { fail Problem.wrong_change_count(tidied.script.size) }
+  if elapsed > time_limit { fail Problem.too_slow }
+}
+
+fn check_prose(name: Str, old_text: Str, new_text: Str, edits: [Edit], expected_changes: Size) {
+  before = old_text.char_list()
+  after = new_text.char_list()
+  script = readable.from_edits(before, after, edits)
+  check(name, expected_changes, () => readable.tidy(before, after, script, prose.by_char))
+}
+
+fn many(text: Str) -> Text { text.repeat(count) }
+
+fn repeated(edits: [Edit]) -> List<Edit> {
+  List.filled_by(count * edits.size, i => edits[i % edits.size])
+}
+
+fn main() {
+  check_prose(
+    "separate sentences",
+    many("We left. Go on. "),
+    many("We ate. We left. Go on. "),
+    repeated([:keep(3), :add(8), :keep(13)]),
+    count,
+  )
+  check_prose("one letter", many("aaaa"), many("aaaaa"), repeated([:add(1), :keep(4)]), 1)
+  check_prose(
+    "one word",
+    many("ha ha "),
+    many("ha ha ha "),
+    repeated([:keep(1), :add(3), :keep(5)]),
+    1,
+  )
+  check_prose("stray letters", many("ax"), many("bx"), repeated([:remove(1), :add(1), :keep(1)]), 1)
+  check_prose(
+    "scattered early",
+    many("a"),
+    many("ba") + many("a"),
+    repeated([:add(1), :keep(1)]) + [Edit.add(count)],
+    1,
+  )
+  check_prose(
+    "scattered late",
+    many("a"),
+    many("a") + many("ab"),
+    [Edit.add(count)] + repeated([:keep(1), :add(1)]),
+    1,
+  )
+
+  before = List<Str>.filled(3 * count, "")
+  after = List<Str>.filled(2 * count, "")
+  script = readable.from_edits(before, after, repeated([:keep(2), :remove(1)]))
+
+  // Both edges of the text score best, so the removals gather at each.
+  check("blank lines", 2, () => readable.tidy(before, after, script, indented.by_line))
+  check("earliest is best", 1, () => readable.tidy(before, after, script, (_, at) => i32(-at)))
+}
