@@ -11,3 +11,11 @@
 4. Tidying a tidied script, with the same score and settings, changes nothing.
 5. The reported growth is exactly how many more items the script removes and adds.
 6. Tidying always finishes, whatever the score.
+
+## Other rules
+- A change that removes and adds nothing is accepted, and dropped.
+- A replacement slides only as far as both what it removes and what it adds repeat.
+- If either of two neighbors could slide to join the other, the earlier one moves.
+- Changes that touch are always joined, even whole blocks, and a change is never split.
+- The items before the first change and after the last are never swallowed.
+- The ready-made scores look at most 16 characters or lines from a boundary. A tab indents to the next multiple of 8 columns.

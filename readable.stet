@@ -1,4 +1,9 @@
-// Tidies an edit script for people to read.
+// Tidies an edit script for people to read. It slides changes to natural boundaries, joins
+// neighbors, and swallows coincidental matches. The modules prose and indented have scores for it.
+//
+//     script = readable.from_diff(diff.items(before, after))
+//     tidied = readable.tidy(before, after, script, prose.by_char)
+//     for piece in readable.pieces(before, after, tidied.script) { draw(piece) }
 
 pub module
 
