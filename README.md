@@ -77,6 +77,6 @@ These are proved of `tidy` for sequences of Int, with any scores. The code does 
 - The growth is exact and never negative. It's 0 if `swallow_up_to` is.
 - It finishes and doesn't panic, as long as the same is true of the score.
 
-The proof about positions takes the meaning of "could slide" and of a position's score from the code's `repeats_at` and `of_change`. Those two are only tested, against separate definitions in tests/rules.tests.
+The proof about positions takes the meaning of "could slide" and of a position's score from the code's `repeats_at` and `of_change`. Those two are only tested, against separate definitions in tests/rules.tests. The definition of a correct script shares two one-line helpers with the code, `is_at_most` and `end`.
 
 Also only tested: which neighbors are joined, which matches are swallowed, the ready-made scores, the conversions, `pieces` and speed. `from_edits` checks on every call that its script is correct.

@@ -35,6 +35,7 @@ fn Sequences.merge_all<T: Equal>(
     var current = change
     spec earlier = done
     while done.last() is some(previous) and @merge(scores, previous, current, kind) is some(both) {
+      // Together, `done` and `current` do the work of every change so far.
       invariant @is_correct_to(done, current.start)
       invariant current.start.is_at_most(current.end) and @is_match(current.end, change.end)
       invariant done.size < index or (done == earlier and current == change)

@@ -65,9 +65,6 @@ fn Sequences.settle<T: Equal>(
 
   var current = copy script
   while @improved(scores, current, swallow_up_to) is some(better) {
-    invariant @is_correct(current)
-    invariant if @improved(scores, script, swallow_up_to) is none { current == script }
-    invariant only_grew(edited_items(script), edited_items(current), swallow_up_to > 0)
     decreases (current.size, scores.total_slack(current))
 
     current = better

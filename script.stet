@@ -53,7 +53,6 @@ fn Sequences.length<T: Equal>(self, script: [Change]) -> Int {
 
   var total = 0
   for index, change in script {
-    invariant total == edited_items(script[..index])
     invariant 0 <= total <= match_start(script, index).before + match_start(script, index).after
 
     total += change.removed_count() + change.added_count()

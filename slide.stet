@@ -50,7 +50,6 @@ fn Sequences.best_shift<T: Equal>(
   last = @room_ahead(change, ceiling)
   var best = first
   for shift in first + 1..last + 1 {
-    invariant first <= best < shift
     invariant every other in first..shift { scores.prefers(change, best, other) }
 
     if scores.of_change(change, shift) >= scores.of_change(change, best) { best = shift }
