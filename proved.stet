@@ -1,4 +1,12 @@
 // Laws about the package as its users see it. This file is only here for its proofs.
+//
+// It imports every public module. One that it left out would be proved as a program of its own, and
+// `stet prove` would list the loops of `tidy` as not proved, since that program doesn't build them.
+
+must be proved
+
+import ./indented
+import ./prose
 import ./readable { Change, Score }
 
 // Stands for any score at all, by looking its answers up in two arbitrary tables.
@@ -62,4 +70,16 @@ pub fn tidied_script_rebuilds_after(
   }
 
   rebuilt + before[done.before..] == after
+}
+
+// The laws about `tidy` suppose that its score finishes and doesn't panic. The ready-made ones do.
+pub fn ready_made_scores_answer(chars: [Char], texts: [Str], at: Size) {
+  claim never panics
+  claim terminates
+
+  if at <= chars.size { _ = prose.by_char(chars, at) }
+  if at <= texts.size {
+    _ = prose.by_token(texts, at)
+    _ = indented.by_line(texts, at)
+  }
 }
