@@ -122,10 +122,3 @@ fn Change.through(self, last: Change) -> Change { Change { start: @start, end: l
 spec fn Sequences.are_neighbors<T: Equal>(self, first: Change, second: Change) -> Bool {
   @contains(first) and @is_match(first.end, second.start) and @contains(second)
 }
-
-// Whether every change does something, and keeps at least one item between it and the next.
-spec fn are_apart(script: [Change]) -> Bool {
-  every i, change in script {
-    change.start != change.end and (i == 0 or script[i - 1].end != change.start)
-  }
-}

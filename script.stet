@@ -96,31 +96,3 @@ fn Sequences.validate_match<T: Equal>(self, start: Position, end: Position) fail
   @validate_range(start, end)
   if @before[start.before..end.before] != @after[start.after..end.after] { fail :mismatch(start) }
 }
-
-// Whether both sequences have the same items from `start` to `end`.
-spec fn Sequences.is_match<T: Equal>(self, start: Position, end: Position) -> Bool {
-  start.is_at_most(end)
-    and end.is_at_most(@end())
-    and end.before - start.before == end.after - start.after
-    and every i in start.before..end.before { @before[i] == @after[i - start.before + start.after] }
-}
-
-spec fn Sequences.contains(self, change: Change) -> Bool {
-  change.start.is_at_most(change.end) and change.end.is_at_most(@end())
-}
-
-// Whether a script is correct for the parts of the sequences that come before `end`.
-spec fn Sequences.is_correct_to<T: Equal>(self, script: [Change], end: Position) -> Bool {
-  @is_match(if script.size == 0 { origin } else { script[script.size - 1].end }, end)
-    and every i, change in script {
-      @contains(change) and @is_match(if i == 0 { origin } else { script[i - 1].end }, change.start)
-    }
-}
-
-spec fn Sequences.is_correct<T: Equal>(self, script: [Change]) -> Bool {
-  @is_correct_to(script, @end())
-}
-
-spec fn Change.edited_items(self) -> Int { @end.before - @start.before + @end.after - @start.after }
-
-spec fn edited_items(script: [Change]) -> Int { script.sum(change => change.edited_items()) }

@@ -98,9 +98,7 @@ fn Position.moved(self, shift: Int) -> Position {
 
 // Whether a change accounts for all that differs from `floor` to `ceiling`.
 spec fn Sequences.fits<T: Equal>(self, change: Change, floor: Position, ceiling: Position) -> Bool {
-  @is_match(floor, change.start)
-    and change.start.is_at_most(change.end)
-    and @is_match(change.end, ceiling)
+  @is_match(floor, change.start) and @contains(change) and @is_match(change.end, ceiling)
 }
 
 // Whether a change can move by `shift`, passing only repeated items, and stay within the limits.
