@@ -42,3 +42,53 @@ spec fn are_apart(script: [Change]) -> Bool {
 spec fn edited_items(script: [Change]) -> Int { script.sum(change => change.edited_items()) }
 
 spec fn Change.edited_items(self) -> Int { @end.before - @start.before + @end.after - @start.after }
+
+// Whether each change's position is preferred to every other that it could slide to, without
+// passing a neighbor.
+spec fn Sequences.are_best_placed<T: Equal>(self, scores: Scores, script: [Change]) -> Bool {
+  every index in 0..script.size { @is_best_placed(scores, script, index) }
+}
+
+spec fn Sequences.is_best_placed<T: Equal>(
+  self,
+  scores: Scores,
+  script: [Change],
+  index: Int,
+) -> Bool {
+  change = script[index]
+  floor = reached_by(script, index).before
+  ceiling = if index + 1 == script.size { @before.size } else { script[index + 1].start.before }
+  every shift in floor - change.start.before..=ceiling - change.end.before {
+    if @can_slide(change, shift) { scores.prefers(change, 0, shift) }
+  }
+}
+
+// Whether a change that's moved by `shift` items still leaves the same items of each sequence.
+spec fn Sequences.can_slide<T: Equal>(self, change: Change, shift: Int) -> Bool {
+  leaves_same_items(@before, change.start.before, change.end.before, shift)
+    and leaves_same_items(@after, change.start.after, change.end.after, shift)
+}
+
+spec fn leaves_same_items<T: Equal>(items: [T], start: Int, end: Int, shift: Int) -> Bool {
+  0 <= start <= end <= items.size
+    and 0 <= start + shift
+    and end + shift <= items.size
+    and items[..start] + items[end..] == items[..start + shift] + items[end + shift..]
+}
+
+// Whether moving a change by `chosen` scores more than by `other`, or ties and is no earlier.
+spec fn Scores.prefers(self, change: Change, chosen: Int, other: Int) -> Bool {
+  @total_at(change, chosen) > @total_at(change, other)
+    or (@total_at(change, chosen) == @total_at(change, other) and chosen >= other)
+}
+
+// The total for both ends of what a change removes and both ends of what it adds, once it's moved.
+spec fn Scores.total_at(self, change: Change, shift: Int) -> Int {
+  side_score(@before, change.start.before + shift, change.end.before + shift)
+    + side_score(@after, change.start.after + shift, change.end.after + shift)
+}
+
+// A side with no items has no ends to score.
+spec fn side_score(scores: [Score], start: Int, end: Int) -> Int {
+  if 0 <= start < end < scores.size { Int(scores[start]) + scores[end] } else { 0 }
+}

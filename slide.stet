@@ -41,9 +41,9 @@ fn Sequences.best_shift<T: Equal>(
   ceiling: Position,
 ) -> Int {
   proved require @fits(change, floor, ceiling) and @is_covered_by(scores)
-  claim @can_slide(change, result, floor, ceiling)
-  claim every shift: Int {
-    if @can_slide(change, shift, floor, ceiling) { scores.prefers(change, result, shift) }
+  claim @can_slide(change, result) and @fits(change.moved(result), floor, ceiling)
+  claim every shift in floor.before - change.start.before..=ceiling.before - change.end.before {
+    if @can_slide(change, shift) { scores.prefers(change, result, shift) }
   }
 
   first = -@room_behind(change, floor)
@@ -62,8 +62,9 @@ fn Sequences.best_shift<T: Equal>(
 fn Sequences.room_behind<T: Equal>(self, change: Change, floor: Position) -> Int {
   proved require @contains(change) and @is_match(floor, change.start)
   claim 0 <= result <= change.start.before - floor.before
-  claim every offset in -result..0 { @repeats_at(change, offset) }
-  claim result == change.start.before - floor.before or not @repeats_at(change, -result - 1)
+  claim every shift in floor.before - change.start.before..=0 {
+    @can_slide(change, shift) == (shift >= -result)
+  }
 
   var room = 0
   while room < change.start.before - floor.before and @repeats_at(change, -room - 1) { room += 1 }
@@ -74,8 +75,9 @@ fn Sequences.room_behind<T: Equal>(self, change: Change, floor: Position) -> Int
 fn Sequences.room_ahead<T: Equal>(self, change: Change, ceiling: Position) -> Int {
   proved require @contains(change) and @is_match(change.end, ceiling)
   claim 0 <= result <= ceiling.before - change.end.before
-  claim every offset in 0..result { @repeats_at(change, offset) }
-  claim result == ceiling.before - change.end.before or not @repeats_at(change, result)
+  claim every shift in 0..=ceiling.before - change.end.before {
+    @can_slide(change, shift) == (shift <= result)
+  }
 
   var room = 0
   while room < ceiling.before - change.end.before and @repeats_at(change, room) { room += 1 }
@@ -99,41 +101,4 @@ fn Position.moved(self, shift: Int) -> Position {
 // Whether a change accounts for all that differs from `floor` to `ceiling`.
 spec fn Sequences.fits<T: Equal>(self, change: Change, floor: Position, ceiling: Position) -> Bool {
   @is_match(floor, change.start) and @contains(change) and @is_match(change.end, ceiling)
-}
-
-// Whether a change can move by `shift`, passing only repeated items, and stay within the limits.
-spec fn Sequences.can_slide<T: Equal>(
-  self,
-  change: Change,
-  shift: Int,
-  floor: Position,
-  ceiling: Position,
-) -> Bool {
-  floor.before <= change.start.before + shift
-    and change.end.before + shift <= ceiling.before
-    and every offset in min(shift, 0)..max(shift, 0) { @repeats_at(change, offset) }
-}
-
-// Whether moving a change by `chosen` scores more than by `other`, or ties and is no earlier.
-spec fn Scores.prefers(self, change: Change, chosen: Int, other: Int) -> Bool {
-  @of_change(change, chosen) > @of_change(change, other)
-    or (@of_change(change, chosen) == @of_change(change, other) and chosen >= other)
-}
-
-// Whether a change's position is preferred to every other that it could slide to.
-spec fn Sequences.is_best_placed<T: Equal>(
-  self,
-  scores: Scores,
-  script: [Change],
-  index: Int,
-) -> Bool {
-  floor = if index == 0 { origin } else { script[index - 1].end }
-  ceiling = if index + 1 == script.size { @end() } else { script[index + 1].start }
-  every shift: Int {
-    if @can_slide(script[index], shift, floor, ceiling) { scores.prefers(script[index], 0, shift) }
-  }
-}
-
-spec fn Sequences.are_best_placed<T: Equal>(self, scores: Scores, script: [Change]) -> Bool {
-  every index in 0..script.size { @is_best_placed(scores, script, index) }
 }

@@ -19,14 +19,7 @@ spec fn Scores.total_slack(self, script: [Change]) -> Int {
 spec fn Scores.slack(self, change: Change) -> Int {
   claim result >= 0
 
-  score = side_score(@before, change.start.before, change.end.before)
-    + side_score(@after, change.start.after, change.end.after)
-  ((1 << 33) - score) * (1 << 57) + (1 << 56) - change.start.before
-}
-
-// Unlike `span_score`, this has a value even for a span that's out of range.
-spec fn side_score(scores: [Score], start: Int, end: Int) -> Int {
-  if 0 <= start < end < scores.size { Int(scores[start]) + scores[end] } else { 0 }
+  ((1 << 33) - @total_at(change, 0)) * (1 << 57) + (1 << 56) - change.start.before
 }
 
 spec fn only_grew(was: Int, now: Int, may_grow: Bool) -> Bool {
