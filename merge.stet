@@ -18,16 +18,15 @@ fn Sequences.merge_all<T: Equal>(
   proved require @is_correct(script) and @is_covered_by(scores)
   claim @is_correct(result)
   claim only_grew(edited_items(script), edited_items(result), kind.may_grow())
-  claim if kind is :touching and result.size >= script.size { are_apart(script) }
+  claim (result.size >= script.size) == @has_none_to_merge(scores, script, script.size, kind)
 
   var done = List<Change>()
   for index, change in script {
     invariant @is_correct_to(done, match_start(script, index))
     invariant only_grew(edited_items(script[..index]), edited_items(done), kind.may_grow())
     invariant done.size <= index
-    invariant if kind is :touching and done.size == index {
-      done == script[..index] and are_apart(done)
-    }
+    invariant if done.size == index { done == script[..index] }
+    invariant (done.size == index) == @has_none_to_merge(scores, script, index, kind)
 
     if change.start == change.end { continue }
 
@@ -38,7 +37,13 @@ fn Sequences.merge_all<T: Equal>(
       // Together, `done` and `current` do the work of every change so far.
       invariant @is_correct_to(done, current.start)
       invariant current.start.is_at_most(current.end) and @is_match(current.end, change.end)
-      invariant done.size < index or (done == earlier and current == change)
+      invariant done.size <= earlier.size
+      invariant if done.size == earlier.size {
+        done == earlier and current == change
+      } else {
+        @may_merge(scores, earlier[earlier.size - 1], change, kind)
+      }
+
       invariant only_grew(
         edited_items(earlier) + change.edited_items(),
         edited_items(done) + current.edited_items(),
@@ -64,6 +69,7 @@ fn Sequences.merge<T: Equal>(
   kind: Neighbors,
 ) -> Change? {
   proved require @are_neighbors(first, second) and @is_covered_by(scores)
+  claim (result is not none) == @may_merge(scores, first, second, kind)
   claim if result is some(both) {
     @fits(both, first.start, second.end)
       and only_grew(
@@ -105,6 +111,7 @@ fn Sequences.join_by_sliding<T: Equal>(
   second: Change,
 ) -> Change? {
   proved require @are_neighbors(first, second) and @is_covered_by(scores)
+  claim (result is not none) == @may_join(scores, first, second)
   claim if result is some(both) { @fits(both, first.start, second.end) }
 
   gap = second.start.before - first.end.before
@@ -121,4 +128,32 @@ fn Change.through(self, last: Change) -> Change { Change { start: @start, end: l
 
 spec fn Sequences.are_neighbors<T: Equal>(self, first: Change, second: Change) -> Bool {
   @contains(first) and @is_match(first.end, second.start) and @contains(second)
+}
+
+spec fn Sequences.may_merge<T: Equal>(
+  self,
+  scores: Scores,
+  first: Change,
+  second: Change,
+  kind: Neighbors,
+) -> Bool {
+  match kind {
+    :touching => first.end == second.start
+    :reachable => @may_join(scores, first, second)
+    :around_stray(limit) => scores.may_swallow(first, second, limit)
+  }
+}
+
+// Whether a pass has nothing to drop or merge among the first `count` changes.
+spec fn Sequences.has_none_to_merge<T: Equal>(
+  self,
+  scores: Scores,
+  script: [Change],
+  count: Int,
+  kind: Neighbors,
+) -> Bool {
+  every i in 0..count {
+    script[i].start != script[i].end
+      and (i == 0 or not @may_merge(scores, script[i - 1], script[i], kind))
+  }
 }

@@ -30,8 +30,15 @@ pub fn tidy<T: Equal>(
   spec given = Sequences { before, after }
 
   claim succeeds == given.is_correct(script)
-  claim if succeeds { given.is_correct(result.script) and are_apart(result.script) }
-  claim if succeeds { given.are_best_placed(given.scores(score), result.script) }
+  claim if succeeds { given.is_correct(result.script) }
+  claim if succeeds {
+    given.is_tidy(given.scores(score), result.script, swallow_up_to)
+  }
+
+  claim if succeeds and given.is_tidy(given.scores(score), script, swallow_up_to) {
+    result.script == script
+  }
+
   claim if succeeds {
     result.growth == edited_items(result.script) - edited_items(script)
   }
@@ -57,9 +64,8 @@ fn Sequences.settle<T: Equal>(
   swallow_up_to: Size,
 ) -> List<Change> {
   proved require @is_correct(script) and @is_covered_by(scores)
-  claim @is_correct(result) and are_apart(result) and @are_best_placed(scores, result)
-  claim @improved(scores, result, swallow_up_to) is none
-  claim if @improved(scores, script, swallow_up_to) is none { result == script }
+  claim @is_correct(result) and @is_tidy(scores, result, swallow_up_to)
+  claim if @is_tidy(scores, script, swallow_up_to) { result == script }
   claim only_grew(edited_items(script), edited_items(result), swallow_up_to > 0)
   claim terminates
 
@@ -87,7 +93,7 @@ fn Sequences.improved<T: Equal>(
       and only_grew(edited_items(script), edited_items(better), swallow_up_to > 0)
   }
 
-  claim if result is none { are_apart(script) and @are_best_placed(scores, script) }
+  claim (result is none) == @is_tidy(scores, script, swallow_up_to)
 
   normalized = @merge_all(scores, script, :touching)
   if normalized.size < script.size { return normalized }

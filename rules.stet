@@ -32,6 +32,14 @@ spec fn Sequences.contains(self, change: Change) -> Bool {
     and change.start.after <= change.end.after <= @after.size
 }
 
+// Whether there's nothing left to drop, slide, join or swallow in a correct script.
+spec fn Sequences.is_tidy<T: Equal>(self, scores: Scores, script: [Change], limit: Int) -> Bool {
+  are_apart(script)
+    and @are_best_placed(scores, script)
+    and (every i in 1..script.size { not @may_join(scores, script[i - 1], script[i]) })
+    and (every i in 1..script.size { not scores.may_swallow(script[i - 1], script[i], limit) })
+}
+
 // Whether every change does something, and keeps at least one item between it and the next.
 spec fn are_apart(script: [Change]) -> Bool {
   every i, change in script {
@@ -92,3 +100,49 @@ spec fn Scores.total_at(self, change: Change, shift: Int) -> Int {
 spec fn side_score(scores: [Score], start: Int, end: Int) -> Int {
   if 0 <= start < end < scores.size { Int(scores[start]) + scores[end] } else { 0 }
 }
+
+// Whether one of two neighbors can slide all the way to the other, and isn't spared.
+spec fn Sequences.may_join<T: Equal>(self, scores: Scores, first: Change, second: Change) -> Bool {
+  @may_move(scores, first, kept_between(first, second))
+    or @may_move(scores, second, -kept_between(first, second))
+}
+
+spec fn Sequences.may_move<T: Equal>(self, scores: Scores, change: Change, shift: Int) -> Bool {
+  @can_slide(change, shift) and not scores.spares(change)
+}
+
+// Whether the match between two neighbors has an awkward end, has at most `limit` items, and is no
+// longer than the longer side of each of them, and neither of them is spared.
+spec fn Scores.may_swallow(self, first: Change, second: Change, limit: Int) -> Bool {
+  kept = kept_between(first, second)
+  not (@is_natural_at(first.end) and @is_natural_at(second.start))
+    and kept <= limit
+    and (first.has_side_of(kept) and not @spares(first))
+    and (second.has_side_of(kept) and not @spares(second))
+}
+
+spec fn kept_between(first: Change, second: Change) -> Int {
+  second.start.before - first.end.before
+}
+
+spec fn Change.has_side_of(self, size: Int) -> Bool {
+  @start.before + size <= @end.before or @start.after + size <= @end.after
+}
+
+// Whether a change is an insertion or a removal whose ends are both natural.
+spec fn Scores.spares(self, change: Change) -> Bool {
+  Change { start, end } = change
+  if start.before == end.before {
+    is_natural(@after, start.after) and is_natural(@after, end.after)
+  } else {
+    start.after == end.after
+      and is_natural(@before, start.before)
+      and is_natural(@before, end.before)
+  }
+}
+
+spec fn Scores.is_natural_at(self, at: Position) -> Bool {
+  is_natural(@before, at.before) and is_natural(@after, at.after)
+}
+
+spec fn is_natural(scores: [Score], at: Int) -> Bool { 0 <= at < scores.size and scores[at] > 0 }

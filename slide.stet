@@ -9,16 +9,14 @@ fn Sequences.slide_all<T: Equal>(self, scores: Scores, script: [Change]) -> List
   proved require @is_correct(script) and @is_covered_by(scores)
   claim @is_correct(result) and edited_items(result) == edited_items(script)
   claim result == script or scores.is_progress(script, result)
-  claim if result == script { @are_best_placed(scores, script) }
+  claim (result == script) == @are_best_placed(scores, script)
 
   var slid = copy script
   for index in 0..script.size {
     invariant slid.size == script.size and @is_correct(slid)
     invariant slid[index..] == script[index..] and edited_items(slid) == edited_items(script)
     invariant slid == script or scores.is_progress(script, slid)
-    invariant if slid == script {
-      every i in 0..index { @is_best_placed(scores, script, i) }
-    }
+    invariant (slid == script) == every i in 0..index { @is_best_placed(scores, script, i) }
 
     // Following a neighbor at once would make a row of changes chase each other down a long run, or
     // each cross all the room that the others left. Either takes quadratic time.
