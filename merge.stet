@@ -17,14 +17,13 @@ fn Sequences.merge_all<T: Equal>(
 ) -> List<Change> {
   proved require @is_correct(script) and @is_covered_by(scores)
   claim @is_correct(result)
-  claim only_grew(edited_items(script), edited_items(result), kind.may_grow())
+  claim only_grew(script, result, scores.merge_cost(kind))
   claim (result.size >= script.size) == @has_none_to_merge(scores, script, script.size, kind)
 
   var done = List<Change>()
   for index, change in script {
     invariant @is_correct_to(done, match_start(script, index))
-    invariant only_grew(edited_items(script[..index]), edited_items(done), kind.may_grow())
-    invariant done.size <= index
+    invariant only_grew(script[..index], done, scores.merge_cost(kind))
     invariant if done.size == index { done == script[..index] }
     invariant (done.size == index) == @has_none_to_merge(scores, script, index, kind)
 
@@ -37,18 +36,13 @@ fn Sequences.merge_all<T: Equal>(
       // Together, `done` and `current` do the work of every change so far.
       invariant @is_correct_to(done, current.start)
       invariant current.start.is_at_most(current.end) and @is_match(current.end, change.end)
-      invariant done.size <= earlier.size
       invariant if done.size == earlier.size {
         done == earlier and current == change
       } else {
         @may_merge(scores, earlier[earlier.size - 1], change, kind)
       }
 
-      invariant only_grew(
-        edited_items(earlier) + change.edited_items(),
-        edited_items(done) + current.edited_items(),
-        kind.may_grow(),
-      )
+      invariant only_grew(earlier + [change], done + [current], scores.merge_cost(kind))
 
       current = both
       _ = done.pop()
@@ -72,11 +66,9 @@ fn Sequences.merge<T: Equal>(
   claim (result is not none) == @may_merge(scores, first, second, kind)
   claim if result is some(both) {
     @fits(both, first.start, second.end)
-      and only_grew(
-        first.edited_items() + second.edited_items(),
-        both.edited_items(),
-        kind.may_grow(),
-      )
+      and 0
+        <= both.edited_items() - first.edited_items() - second.edited_items()
+        <= scores.merge_cost(kind)
   }
 
   match kind {
@@ -113,6 +105,11 @@ fn Sequences.join_by_sliding<T: Equal>(
   proved require @are_neighbors(first, second) and @is_covered_by(scores)
   claim (result is not none) == @may_join(scores, first, second)
   claim if result is some(both) { @fits(both, first.start, second.end) }
+
+  // If either could move, it's the second that stays.
+  claim if @may_move(scores, first, kept_between(first, second)) {
+    result is some(both) and both.end == second.end
+  }
 
   gap = second.start.before - first.end.before
   if not scores.is_whole_block(first) and @room_ahead(first, second.start) == gap {

@@ -43,9 +43,13 @@ pub fn tidy<T: Equal>(
     result.growth == edited_items(result.script) - edited_items(script)
   }
 
+  // A reader is never shown more changes, and each one that's saved costs at most one tiny match.
   claim if succeeds {
-    result.growth >= 0 and (swallow_up_to > 0 or result.growth == 0)
+    result.script.size <= script.size
+      and 0 <= result.growth <= 2 * swallow_up_to * (script.size - result.script.size)
   }
+
+  claim if succeeds and given.scores(score).are_all_natural() { result.growth == 0 }
 
   claim terminates
 
@@ -66,7 +70,7 @@ fn Sequences.settle<T: Equal>(
   proved require @is_correct(script) and @is_covered_by(scores)
   claim @is_correct(result) and @is_tidy(scores, result, swallow_up_to)
   claim if @is_tidy(scores, script, swallow_up_to) { result == script }
-  claim only_grew(edited_items(script), edited_items(result), swallow_up_to > 0)
+  claim only_grew(script, result, scores.swallow_cost(swallow_up_to))
   claim terminates
 
   var current = copy script
@@ -90,7 +94,7 @@ fn Sequences.improved<T: Equal>(
   claim if result is some(better) {
     @is_correct(better)
       and scores.is_progress(script, better)
-      and only_grew(edited_items(script), edited_items(better), swallow_up_to > 0)
+      and only_grew(script, better, scores.swallow_cost(swallow_up_to))
   }
 
   claim (result is none) == @is_tidy(scores, script, swallow_up_to)

@@ -141,6 +141,10 @@ spec fn Scores.spares(self, change: Change) -> Bool {
   }
 }
 
+spec fn Scores.are_all_natural(self) -> Bool {
+  (every score in @before { score > 0 }) and (every score in @after { score > 0 })
+}
+
 spec fn Scores.is_natural_at(self, at: Position) -> Bool {
   is_natural(@before, at.before) and is_natural(@after, at.after)
 }

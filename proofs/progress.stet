@@ -1,4 +1,4 @@
-// The terms in which tidying is proved to finish, and never to shorten a script.
+// The terms in which tidying is proved to finish, and to lengthen a script only by swallowing.
 
 part of readable
 
@@ -22,8 +22,18 @@ spec fn Scores.slack(self, change: Change) -> Int {
   ((1 << 33) - @total_at(change, 0)) * (1 << 57) + (1 << 56) - change.start.before
 }
 
-spec fn only_grew(was: Int, now: Int, may_grow: Bool) -> Bool {
-  if may_grow { now >= was } else { now == was }
+// Whether `next` has no more changes than `script`, and is longer by at most `cost` for each one
+// that's gone.
+spec fn only_grew(script: [Change], next: [Change], cost: Int) -> Bool {
+  next.size <= script.size
+    and 0 <= edited_items(next) - edited_items(script) <= cost * (script.size - next.size)
 }
 
-spec fn Neighbors.may_grow(self) -> Bool { self is :around_stray(limit) and limit > 0 }
+// The most that one merge can add to a script.
+spec fn Scores.merge_cost(self, kind: Neighbors) -> Int {
+  if kind is :around_stray(limit) { @swallow_cost(limit) } else { 0 }
+}
+
+spec fn Scores.swallow_cost(self, limit: Int) -> Int {
+  if @are_all_natural() { 0 } else { 2 * limit }
+}
