@@ -1,0 +1,64 @@
+// Generated scripts and scores, and a plain way to score a position in one.
+import random
+import readable { Change, Position, Score }
+
+// With two letters, changes can often slide.
+pub type Letter = a | b
+type Step = keep(Letter) | remove(Letter) | add(Letter)
+
+const all_steps: List<Step> = [:keep(:a), :keep(:b), :remove(:a), :remove(:b), :add(:a), :add(:b)]
+
+pub data Case { before: List<Letter> = [], after: List<Letter> = [], script: List<Change> = [] }
+
+fn Case.end(self) -> Position { Position { before: @before.size, after: @after.size } }
+
+fn case_of(steps: [Step]) -> Case {
+  var case = Case {}
+  for step in steps {
+    start = case.end()
+    if step is :keep(letter) | :remove(letter) { case.before.push(letter) }
+    if step is :keep(letter) | :add(letter) { case.after.push(letter) }
+    if step is not :keep(_) { case.script.push(Change { start, end: case.end() }) }
+  }
+
+  case
+}
+
+// Every script of exactly this many steps.
+pub fn all_of_size(size: Size) -> List<Case> {
+  List.filled_by(
+    all_steps.size.pow(size),
+    number => case_of(
+      List.filled_by(size, i => all_steps[number / all_steps.size.pow(i) % all_steps.size])
+    ),
+  )
+}
+
+pub fn draw(edit rng: random.Rng) -> Case {
+  // Drawing the steps from a lopsided pool gives long runs.
+  pool = all_steps + List.filled(rng.below(30), Step.keep(:a))
+  case_of(List.filled_by(rng.below(150), _ => pool[rng.below(pool.size)]))
+}
+
+// Values for `arbitrary_score`.
+pub fn draw_values(edit rng: random.Rng) -> List<Score> {
+  List.filled_by(1 + rng.below(12), _ => i32(rng.below(7) - 3))
+}
+
+// A score with no sense to it, which has many ties and differs between the two sequences.
+pub fn arbitrary_score(items: [Letter], at: Size, values: [Score]) -> Score {
+  values[(at + items.size + Int(items.get(at) is some(:a))) % values.size]
+}
+
+// The score of one side of a change once it's moved, or none if it would leave other items behind.
+fn moved_score(items: [Letter], start: Int, end: Int, shift: Int, values: [Score]) -> Int? {
+  if start == end { return 0 }
+  if items[..start] + items[end..] != items[..start + shift] + items[end + shift..] { return none }
+  Int(arbitrary_score(items, start + shift, values)) + arbitrary_score(items, end + shift, values)
+}
+
+pub fn Case.score_at(self, change: Change, shift: Int, values: [Score]) -> Int? {
+  removed = try moved_score(@before, change.start.before, change.end.before, shift, values)
+  added = try moved_score(@after, change.start.after, change.end.after, shift, values)
+  removed + added
+}

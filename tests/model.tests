@@ -1,0 +1,140 @@
+// Compares `tidy` with a slow, plain version of "What tidying does" in README.md. The claims say
+// what's true of a finished script, and this says which of the tidy scripts it has to be.
+import random
+import readable { Change, Position, Score }
+import ./cases { Case, arbitrary_score }
+
+data Model { case: Case, values: List<Score>, limit: Size }
+
+fn Model.tidied(self, given: [Change]) -> List<Change> {
+  script = given.filter(change => change.start != change.end)
+  outcomes = [
+    merged(script, (first, second) => if first.end == second.start {
+      span(first, second)
+    } else {
+      none
+    }),
+    @slid(script),
+    merged(script, (first, second) => @joined(first, second)),
+    merged(script, (first, second) => @swallowed(first, second)),
+  ]
+
+  if outcomes.first_where(outcome => outcome != script) is some(next) {
+    @tidied(next)
+  } else {
+    script
+  }
+}
+
+// Merges the first pair of neighbors that `rule` allows, until it allows none.
+fn merged(script: [Change], rule: fn(Change, Change) -> Change?) -> List<Change> {
+  for i in 1..script.size {
+    both = rule(script[i - 1], script[i]) else continue
+    return merged(script[..i - 1] + [both] + script[i + 1..], rule)
+  }
+
+  script
+}
+
+fn Model.slid(self, script: [Change]) -> List<Change> {
+  var slid = copy script
+  for i, change in script {
+    if i > 0 and slid[i - 1] != script[i - 1] { continue }
+
+    floor = if i == 0 { 0 } else { script[i - 1].end.before }
+    ceiling = if i + 1 == script.size { @case.before.size } else { script[i + 1].start.before }
+    var options = List<(Int, Int)>()
+    for shift in floor - change.start.before..=ceiling - change.end.before {
+      if @case.score_at(change, shift, @values) is some(score) { options.push((score, shift)) }
+    }
+
+    (_, best) = options.max() else panic("a change can stay where it is")
+    slid[i] = shifted(change, best)
+  }
+
+  slid
+}
+
+fn Model.joined(self, first: Change, second: Change) -> Change? {
+  kept = second.start.before - first.end.before
+  if @may_move(first, kept) { return span(shifted(first, kept), second) }
+  if @may_move(second, -kept) { return span(first, shifted(second, -kept)) }
+  none
+}
+
+fn Model.may_move(self, change: Change, shift: Int) -> Bool {
+  not @is_spared(change) and @case.score_at(change, shift, @values) is not none
+}
+
+fn Model.swallowed(self, first: Change, second: Change) -> Change? {
+  kept = second.start.before - first.end.before
+  if kept > @limit { return none }
+  for change in [first, second] {
+    (removed, added) = sizes(change)
+    if @is_spared(change) or (kept > removed and kept > added) { return none }
+  }
+
+  ends = [first.end, second.start]
+  if ends.all(at => @is_natural_before(at) and @is_natural_after(at)) { return none }
+  span(first, second)
+}
+
+fn Model.is_spared(self, change: Change) -> Bool {
+  ends = [change.start, change.end]
+  match sizes(change) {
+    (0, _) => ends.all(at => @is_natural_after(at))
+    (_, 0) => ends.all(at => @is_natural_before(at))
+    else => false
+  }
+}
+
+fn Model.is_natural_before(self, at: Position) -> Bool {
+  arbitrary_score(@case.before, at.before, @values) > 0
+}
+
+fn Model.is_natural_after(self, at: Position) -> Bool {
+  arbitrary_score(@case.after, at.after, @values) > 0
+}
+
+fn sizes(change: Change) -> (Int, Int) {
+  (change.end.before - change.start.before, change.end.after - change.start.after)
+}
+
+fn span(first: Change, last: Change) -> Change { Change { start: first.start, end: last.end } }
+
+fn shifted(change: Change, shift: Int) -> Change {
+  Change {
+    start: Position { before: change.start.before + shift, after: change.start.after + shift },
+    end: Position { before: change.end.before + shift, after: change.end.after + shift },
+  }
+}
+
+fn expect_agreement(case: Case, values: [Score], limit: Size) {
+  tidied = readable.tidy(
+    case.before,
+    case.after,
+    case.script,
+    (items, at) => arbitrary_score(items, at, values),
+    limit,
+  )
+  expect tidied.script == Model { case, values, limit }.tidied(case.script)
+}
+
+test "tidying agrees with the model on every script of up to five steps" {
+  for size in 0..=5 {
+    for case in cases.all_of_size(size) {
+      expect_agreement(case, [0], 1)
+      expect_agreement(case, [1, 0, 2, -1, 1], 2)
+    }
+  }
+}
+
+test "tidying agrees with the model on long scripts and any scores" (seed: u64) {
+  var rng = random.new(seed)
+
+  // Few scripts depend on the order of the passes, so each seed draws several.
+  for _ in 0..10 {
+    case = cases.draw(edit rng)
+    expect_agreement(case, cases.draw_values(edit rng), rng.below(5))
+  }
+}
