@@ -12,17 +12,43 @@ pub type Piece<T> = kept([T]) | removed([T]) | added([T])
 // the steps cover all of both sequences, and turn `before` into `after`.
 pub fn from_edits<T: Equal>(before: [T], after: [T], edits: [Edit]) -> List<Change>
     fails InvalidScript {
-  claim if succeeds { Sequences { before, after }.is_correct(result) }
+  spec given = Sequences { before, after }
+
+  claim succeeds == given.are_correct_steps(edits)
+  claim if succeeds {
+    given.is_correct(result) and has_change_per_step(result, edits)
+  }
+
+  claim never panics
+  claim terminates
 
   sequences = Sequences { before, after }
   var script = List<Change>(), start = origin
-  for step in edits {
+  for index, step in edits {
+    invariant start.is_reached_by(edits[..index]) and has_change_per_step(script, edits[..index])
+    invariant start.before <= before.size and start.after <= after.size
+    invariant start.before - reached_by(script, script.size).before
+      == start.after - reached_by(script, script.size).after
+      >= 0
+    invariant given.is_correct_to(script, start) == given.keeps_equal_items(edits[..index])
+
     if step.before_count() > before.size - start.before
         or step.after_count() > after.size - start.after {
       fail :wrong_length(start)
     }
 
     end = start.past(step)
+    prove if step is :keep(count) {
+      given.keeps_equal_items(edits[..index + 1])
+        == (given.keeps_equal_items(edits[..index])
+          and given.agree(start.before, start.after, count))
+    }
+
+    prove if step is :keep(count) {
+      given.is_correct_to(script, end)
+        == (given.is_correct_to(script, start) and given.agree(start.before, start.after, count))
+    }
+
     if step is not :keep(_) { script.push(Change { start, end }) }
     start = end
   }
@@ -34,8 +60,25 @@ pub fn from_edits<T: Equal>(before: [T], after: [T], edits: [Edit]) -> List<Chan
 
 // Turns the result of `diff.items` into a script, with one change for each item that differs.
 pub fn from_diff(items: [diff.ItemChange]) -> List<Change> {
+  claim has_change_per_step(result, steps_of(items))
+
+  // If the diff is a true account of two sequences, the script turns the first into the second.
+  claim every given: Sequences<Int> {
+    if given.are_correct_steps(steps_of(items)) { given.is_correct(result) }
+  }
+
+  claim never panics
+  claim terminates
+
   var script = List<Change>(), start = origin
-  for item in items {
+  for index, item in items {
+    invariant start.before <= index and start.after <= index
+    invariant start.is_reached_by(steps_of(items)[..index])
+    invariant has_change_per_step(script, steps_of(items)[..index])
+    invariant every given: Sequences<Int> {
+      if given.are_correct_steps(steps_of(items)) { given.is_correct_to(script, start) }
+    }
+
     end = start.past(match item {
       :same(_, _) => :keep(1)
       :removed(_) => :remove(1)

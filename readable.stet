@@ -7,7 +7,7 @@
 
 pub module
 
-part script, boundaries, slide, merge, convert, rules, proofs/progress
+part script, boundaries, slide, merge, convert, rules, convert_rules, proofs/progress
 
 import diff
 

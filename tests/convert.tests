@@ -27,6 +27,12 @@ test "steps that keep items which differ are refused" {
   expect marked("cat", "cut", [:keep(3)]) fails :mismatch(_)
 }
 
+test "a diff becomes one change for each item that differs" {
+  example = marks.Example { before: "cart".char_list(), after: "coots".char_list() }
+  script = readable.from_diff(diff.items(example.before, example.after))
+  expect example.marked(script) == "c[a][r]<o><o>t<s>"
+}
+
 test "an incorrect script has no pieces" {
   expect readable.pieces("cat".bytes, "cut".bytes, []) fails :mismatch(_)
 }
