@@ -109,11 +109,36 @@ fn Edit.after_count(self) -> Size {
 pub fn pieces<T: Equal>(before: [T], after: [T], script: [Change]) -> List<Piece<T>>
     fails InvalidScript {
   from before, after
+  spec given = Sequences { before, after }
+
+  claim succeeds == given.is_correct(script)
+  claim if succeeds {
+    result == given.runs_of(script) + given.kept_run(script, script.size, before.size)
+  }
+
+  // A reader who skips what's added sees the first sequence, and one who skips what's removed sees
+  // the second.
+  claim if succeeds {
+    shown_before(result) == before and shown_after(result) == after
+  }
+
+  claim if succeeds {
+    every piece in result { piece.items().size > 0 }
+  }
+
+  claim never panics
+  claim terminates
 
   Sequences { before, after }.validate(script)
 
   var runs = List<Piece<T>>(), done = 0
-  for change in script {
+  for index, change in script {
+    invariant done == reached_by(script, index).before
+    invariant runs == given.runs_of(script[..index])
+    invariant shown_before(runs) == before[..done]
+    invariant shown_after(runs) == after[..reached_by(script, index).after]
+    invariant every piece in runs { piece.items().size > 0 }
+
     Change { start, end } = change
     if done < start.before { runs.push(:kept(before[done..start.before])) }
     if start.before < end.before { runs.push(:removed(before[start.before..end.before])) }

@@ -61,3 +61,39 @@ spec fn steps_of(items: [diff.ItemChange]) -> [Edit] {
     :added(_) => Edit.add(1)
   })
 }
+
+// For each change, what's kept just before it, then what it removes, and then what it adds.
+spec fn Sequences.runs_of<T: Equal>(self, script: [Change]) -> [Piece<T>] {
+  Change { start, end } = script.last() else return []
+  @runs_of(script[..script.size - 1])
+    + @kept_run(script, script.size - 1, start.before)
+    + (if start.before < end.before <= @before.size {
+      [Piece.removed(@before[start.before..end.before])]
+    } else {
+      []
+    })
+    + (if start.after < end.after <= @after.size {
+      [Piece.added(@after[start.after..end.after])]
+    } else {
+      []
+    })
+}
+
+spec fn Sequences.kept_run<T: Equal>(self, script: [Change], index: Int, end: Int) -> [Piece<T>] {
+  start = reached_by(script, index).before
+  if start < end <= @before.size { [Piece.kept(@before[start..end])] } else { [] }
+}
+
+spec fn shown_before<T: Equal>(pieces: [Piece<T>]) -> [T] {
+  pieces.flat_map(piece => if piece is :added(_) { [] } else { piece.items() })
+}
+
+spec fn shown_after<T: Equal>(pieces: [Piece<T>]) -> [T] {
+  pieces.flat_map(piece => if piece is :removed(_) { [] } else { piece.items() })
+}
+
+spec fn Piece.items(self) -> [T] {
+  match self {
+    :kept(items) | :removed(items) | :added(items) => items
+  }
+}

@@ -33,6 +33,17 @@ test "a diff becomes one change for each item that differs" {
   expect example.marked(script) == "c[a][r]<o><o>t<s>"
 }
 
+test "pieces come in reading order, with what's removed before what's added" {
+  example = marks.parse("<oh >a [red]<blue> hat[s]!")
+  shown = readable.pieces(example.before, example.after, example.script).map(piece => match piece {
+    :kept(chars) => "={marks.text_of(chars)}"
+    :removed(chars) => "-{marks.text_of(chars)}"
+    :added(chars) => "+{marks.text_of(chars)}"
+  })
+
+  expect shown == ["+oh ", "=a ", "-red", "+blue", "= hat", "-s", "=!"]
+}
+
 test "an incorrect script has no pieces" {
   expect readable.pieces("cat".bytes, "cut".bytes, []) fails :mismatch(_)
 }
