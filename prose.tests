@@ -28,7 +28,66 @@ test boundary_at_bar {
   "Go\r|\n"            => :inside_character
   "👍|\u{1f3fd}"       => :inside_character
   "👩\u{200d}|🚀"      => :inside_character
+  "👩|\u{200d}🚀"      => :inside_character
+  "👍|\u{1f3fb}"       => :inside_character
+  "👍|\u{1f3ff}"       => :inside_character
+  "क|\u{93e}"          => :inside_character
+  "1|\u{20e3}"         => :inside_character
 }
+
+fn score_at_bar(text: Str) -> Score {
+  (behind, _) = text.cut('|')
+  by_char(text.replace("|", "").char_list(), behind.char_count())
+}
+
+// One boundary of each kind, from the best to the worst.
+const natural: List<Text> = ["Go|", "Go\n\n|Now", "Go\n|now", "Go. |Now", "Go|\nnow", "Go.| Now"]
+const between_words: List<Text> = ["Go, |now", "Go |now", "Go| now", "Go|-kart"]
+const in_word = "G|o"
+const in_character = "e|\u{301}"
+
+test "each kind of boundary scores more than the next" {
+  scores = (natural + between_words + [in_word, in_character]).map(text => score_at_bar(text))
+  expect scores.size == Boundary.all.size
+  for i in 1..scores.size { expect scores[i - 1] > scores[i] }
+}
+
+test "only the edges of the text, and of paragraphs, lines and sentences, are natural" {
+  for text in natural { expect score_at_bar(text) > 0 }
+  for text in between_words + [in_word, in_character] { expect score_at_bar(text) <= 0 }
+}
+
+test "a good boundary at one end never makes up for cutting a word or a character at the other" {
+  best = score_at_bar(natural[0])
+  for text in between_words { expect best + score_at_bar(in_word) < 2 * score_at_bar(text) }
+  expect best + score_at_bar(in_character) < 2 * score_at_bar(in_word)
+}
+
+test "each mark that ends a sentence or a clause is known" {
+  for mark in ".!?…؟।。！？".chars { expect boundary_at_bar("Go{mark} |Now") == :sentence_start }
+  for mark in ",;:،、，；：".chars { expect boundary_at_bar("Go{mark} |now") == :clause_start }
+}
+
+test "a sentence may end inside quotes or brackets" {
+  for closer in `"')]”’»」』）`.chars {
+    expect boundary_at_bar("Go.{closer}| Now") == :sentence_end
+    expect boundary_at_bar("Go.{closer} |Now") == :sentence_start
+    expect boundary_at_bar("Go{closer} |now") == :word_start
+  }
+}
+
+test "Chinese and Japanese marks need no space after them" {
+  for mark in "。！？".chars { expect boundary_at_bar("行く{mark}|今") == :sentence_start }
+  for mark in "、，；：".chars { expect boundary_at_bar("行く{mark}|今") == :clause_start }
+  expect boundary_at_bar("行く！|？") == :beside_punctuation
+}
+
+test "only the 16 characters before a boundary count" {
+  expect score_after_spaces(15) == Boundary.sentence_start.score
+  expect score_after_spaces(16) == Boundary.word_start.score
+}
+
+fn score_after_spaces(count: Size) -> Score { score_at_bar("Go." + " ".repeat(count) + "|Now") }
 
 fn tidied(marked: Str) -> Text {
   example = marks.parse(marked)
@@ -44,6 +103,8 @@ test tidied {
   "a [qu]<t>i[ck]<red> fox"                  => "a [quick]<tired> fox"
   "a [red]<blue> [fox]<jay> flew"            => "a [red fox]<blue jay> flew"
   "a [red]<blue>\n[fox]<jay> flew"           => "a [red]<blue>\n[fox]<jay> flew"
+  "[We ate.]<I ran!> [Then]<Now> go"         => "[We ate.]<I ran!> [Then]<Now> go"
+  "Eggs, ham <pie, ham >and tea"             => "Eggs, <ham pie, >ham and tea"
 }
 
 test "a boundary scores the same by token as by character" (picks: List<u8>) {
