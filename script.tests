@@ -38,4 +38,10 @@ test "an incorrect script is refused, with the place where it goes wrong" {
 test "a refusal says where" {
   expect "{InvalidScript.out_of_order(at(1, 2))}"
     == "the script goes backward, to position 1 before and 2 after"
+  expect "{InvalidScript.out_of_range(at(1, 2))}"
+    == "the script goes past the end of a sequence, to position 1 before and 2 after"
+  expect "{InvalidScript.mismatch(at(1, 2))}"
+    == "the sequences differ in what the script keeps from position 1 before and 2 after"
+  expect "{InvalidScript.wrong_length(at(1, 2))}"
+    == "the steps from position 1 before and 2 after don't add up to the items that are left"
 }

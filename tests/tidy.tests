@@ -82,6 +82,11 @@ test "a match is kept if it's longer than the limit" {
   expect growth("[abcd]<e>fghi[j]<klmn>", 4) == 8
 }
 
+test "the limit is three items, unless another is given" {
+  expect tidied("[abcd]<e>fgh[j]<klmn>") == "[abcdfghj]<efghklmn>"
+  expect tidied("[abcd]<e>fghi[j]<klmn>") == "[abcd]<e>fghi[j]<klmn>"
+}
+
 test "a match is kept if it's longer than either change beside it" {
   expect growth("[a]<b>cd[ef]<g>", 3) == 0
   expect growth("[ef]<g>cd[a]<b>", 3) == 0
@@ -100,4 +105,15 @@ test "a match is kept if it's natural in both sequences" {
 test "a match beside a whole block is kept" {
   expect tidied("<big >c[at]<ow>") == "<big >c[at]<ow>"
   expect tidied("[ca]<do>t [big ]x") == "[ca]<do>t [big ]x"
+}
+
+test "each boundary is scored once, so a score whose answers vary can't keep a change moving" {
+  example = marks.parse("a<a>aa")
+  var asked = List<(Int, Int)>()
+  _ = readable.tidy(example.before, example.after, example.script, (chars, at) => {
+    asked.push((chars.size, at))
+    i32(asked.size % 3)
+  })
+
+  expect asked.sorted() == List.filled_by(4, at => (3, at)) + List.filled_by(5, at => (4, at))
 }
