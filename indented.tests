@@ -1,4 +1,4 @@
-import ./readable { Change, Position }
+import ./readable { Change, Position, Score }
 
 test boundary {
   "    pass", "def b():"   => :after_block
@@ -9,6 +9,78 @@ test boundary {
   "if a:", "\tb()"         => :after_header
   "  <p>Hi</p>", "</div>"  => :before_closer
   "  a()", "else:"         => :before_closer
+}
+
+test "each line that closes a block or starts its next branch is known" {
+  line = each(
+    "}",
+    "})",
+    ")",
+    "],",
+    "</p>",
+    "else \{",
+    "elif b:",
+    "except E:",
+    "end",
+    "fi",
+    "done",
+    "esac",
+    "else",
+    "else:",
+    "except:",
+    "finally:",
+  )
+  expect boundary("  a()", line) == :before_closer
+}
+
+test "a line that only starts like a closing word closes nothing" {
+  expect boundary("a()", each("elsewhere()", "eliform()", "exception()", "file()", "done = 1"))
+    == :between_siblings
+}
+
+test indentation {
+  "a b"        => 0
+  "   a"       => 3
+  "\ta"        => 8
+  "       \ta" => 8
+  "\t \t a"    => 17
+}
+
+// Scores the boundary at the bar. A slash separates other lines, and ~ stands for a margin.
+fn score_at_bar(text: Str, margin: Size = 0) -> Score {
+  (above, _) = text.cut('|')
+  lines = text.replace("~", " ".repeat(margin)).replace("|", "\n").replace("/", "\n")
+  by_line(lines.split('\n').list(), above.count("/") + 1)
+}
+
+// One boundary of each kind, from the best to the worst. The first four are beside a blank line.
+const best_first: List<Text> = [
+  "~ a/|~b", "~ a|/~b", "~a/|~b", "~a|/~b", "~ a|~b", "~ }|~}", "~a|~b", "~a|~ b",
+]
+
+test "each kind of boundary scores more than the next, however much deeper it is" {
+  for i in 1..best_first.size {
+    expect score_at_bar(best_first[i - 1], margin: 500) > score_at_bar(best_first[i])
+  }
+}
+
+test "the edges of the text score best" {
+  expect by_line(["a"], each(0, 1)) > score_at_bar(best_first[0])
+}
+
+test "cutting a block from its header or its closing line is awkward, and nothing else is" {
+  margin = each(0, 4, 500)
+  for text in ["~a|~ b", "~ a|~}"] { expect score_at_bar(text, margin) <= 0 }
+  for text in ["~ a|~b", "~ }|~}", "~a|~b", "~a/|~ b", "~ a|/~}"] {
+    expect score_at_bar(text, margin) > 0
+  }
+}
+
+test "only the 16 lines on each side of a boundary count" {
+  expect score_at_bar(" a{"/".repeat(15)}|b") == score_at_bar(" a/|b")
+  expect score_at_bar(" a{"/".repeat(16)}|b") == score_at_bar("a/|b")
+  expect score_at_bar("a|{"/".repeat(15)} b") == score_at_bar("a|/ b")
+  expect score_at_bar("a|{"/".repeat(16)} b") == score_at_bar("a|/b")
 }
 
 test "a deeper boundary scores less, but depth never makes one awkward" {
