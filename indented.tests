@@ -86,6 +86,10 @@ test "only the 16 lines on each side of a boundary count" {
 test "a deeper boundary scores less, but depth never makes one awkward" {
   deep = " ".repeat(500) + "a"
   expect by_line(["a", "b"], 1) > by_line([" a", " b"], 1)
+  for depth in 0..99 {
+    expect score_at_bar("~a|~b", depth) > score_at_bar("~a|~b", depth + 1)
+  }
+
   expect by_line([deep[..], deep[..]], 1) > 0
 }
 

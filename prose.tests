@@ -13,6 +13,7 @@ test boundary_at_bar {
   "Go.\n\n|Now"        => :paragraph_start
   "Go.\r\n \r\n|  Now" => :paragraph_start
   "Go.\n\n|\nNow"      => :line_start
+  "\n\n|Now"           => :paragraph_start
   "Go\n|now"           => :line_start
   "Go|\r\nnow"         => :line_end
   "“Go!”  |Now"        => :sentence_start
@@ -118,4 +119,11 @@ test "a boundary scores the same by token as by character" (picks: List<u8>) {
 
 test "an empty token isn't taken for the edge of the text" {
   expect by_token(["Go ", "", "now"], each(1, 2)) == Boundary.word_start.score
+}
+
+test "a long token is judged by how it ends" {
+  expect by_token(["Go on ".repeat(20) + "now. ", "Then"], 1) == Boundary.sentence_start.score
+
+  // Each of these spaces takes three bytes, and the full stop is the 16th character back.
+  expect by_token(["行く。" + "\u{3000}".repeat(15), "今"], 1) == Boundary.sentence_start.score
 }
