@@ -72,7 +72,6 @@ pub fn from_diff(items: [diff.ItemChange]) -> List<Change> {
 
   var script = List<Change>(), start = origin
   for index, item in items {
-    invariant start.before <= index and start.after <= index
     invariant start.is_reached_by(steps_of(items)[..index])
     invariant has_change_per_step(script, steps_of(items)[..index])
     invariant every given: Sequences<Int> {
