@@ -1,7 +1,9 @@
 // Laws about the package as its users see it. This file is only here for its proofs.
 //
-// It imports every public module. One that it left out would be proved as a program of its own, and
-// `stet prove` would list the loops of `tidy` as not proved, since that program doesn't build them.
+// `stet prove` takes this file, the demo, each script, and any module that none of them imports as
+// a program. It lists the loops of a generic function that one of those doesn't call as "Not
+// proved", though it proves them for the others. So that such a line always means something, this
+// file imports every public module, and each program calls `from_edits`, `tidy` and `pieces`.
 
 must be proved
 
@@ -70,6 +72,22 @@ pub fn tidied_script_rebuilds_after(
   }
 
   rebuilt + before[done.before..] == after
+}
+
+// What one call returns is never refused by the next.
+pub fn accepted_steps_can_be_tidied_and_shown(
+  before: [Int],
+  after: [Int],
+  edits: [readable.Edit],
+  tables: ScoreTables,
+  limit: Size,
+) -> Bool {
+  claim result
+
+  script = readable.from_edits(before, after, edits) catch _ { return true }
+  tidied = tidy_with(before, after, script, tables, limit) catch _ { return false }
+  _ = readable.pieces(before, after, tidied.script) catch _ { return false }
+  true
 }
 
 // The laws about `tidy` suppose that its score finishes and doesn't panic. The ready-made ones do.

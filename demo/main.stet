@@ -1,7 +1,7 @@
-// A program that uses the package. It shows three edits as the diff library finds them, and tidied.
+// A program that uses the package. It shows some edits as their sources give them, and tidied.
 
 import diff
-import readable { Change }
+import readable { Change, Edit }
 import readable/indented
 import readable/prose
 
@@ -28,7 +28,17 @@ fn text_of(chars: [Char]) -> Text {
 fn show_prose(old_text: Str, new_text: Str) {
   before = old_text.char_list()
   after = new_text.char_list()
-  script = readable.from_diff(diff.items(before, after))
+  show_tidied(before, after, readable.from_diff(diff.items(before, after)))
+}
+
+// Some sources, such as an editor, give the steps that were taken.
+fn show_steps(old_text: Str, new_text: Str, steps: [Edit]) {
+  before = old_text.char_list()
+  after = new_text.char_list()
+  show_tidied(before, after, readable.from_edits(before, after, steps))
+}
+
+fn show_tidied(before: [Char], after: [Char], script: [Change]) {
   tidied = readable.tidy(before, after, script, prose.by_char)
 
   Console.print("found:  {marked_prose(before, after, script)}")
@@ -58,5 +68,6 @@ fn show_code(old_text: Str, new_text: Str) {
 fn main() {
   show_prose("We ate. We left.", "We ate. We laughed. We left.")
   show_prose("A quick fox.", "A tired fox.")
+  show_steps("The cat.", "The cow and the cat.", [:keep(5), :add(12), :keep(3)])
   show_code("@cached\ndef area(): ...", "@cached\ndef width(): ...\n\n@cached\ndef area(): ...")
 }

@@ -9,7 +9,7 @@ const count = 200_000
 // Far more than any of these takes, and far less than quadratic work would.
 const time_limit = 60s
 
-type Problem = too_slow | wrong_change_count(Size)
+type Problem = too_slow | wrong_change_count(Size) | wrong_shown_size(Size)
 
 fn check(
   name: Str,
@@ -29,6 +29,10 @@ fn check_prose(name: Str, old_text: Str, new_text: Str, edits: [Edit], expected_
   after = new_text.char_list()
   script = readable.from_edits(before, after, edits)
   check(name, expected_changes, () => readable.tidy(before, after, script, prose.by_char))
+
+  shown = readable.pieces(before, after, script)
+    .sum(piece => if piece is :kept(chars) | :added(chars) { chars.size } else { 0 })
+  if shown != after.size { fail Problem.wrong_shown_size(shown) }
 }
 
 fn many(text: Str) -> Text { text.repeat(count) }
