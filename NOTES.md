@@ -2,7 +2,7 @@
 
 ## Open questions
 - Should tidying also shorten a wasteful script? The spec only speaks of a script becoming longer, so it doesn't. If the source replaces "cat" with "car" whole, or even "cat" with "cat", that stays one change.
-- Should neighbors join whenever they can? The spec says that the score guides it, so an insertion or a removal with natural boundaries at both ends is left whole. Otherwise a new function would lose its closing brace to an edit just above it.
+- Should neighbors join whenever they can? The spec says that the score guides it, so an insertion or a removal with natural boundaries at both ends isn't moved to join one. Otherwise a new function would lose its closing brace to an edit just above it.
 
 ## Rules that must always hold
 1. The tidied script still turns the first sequence into exactly the second.
@@ -11,11 +11,15 @@
 4. Tidying a tidied script, with the same score and settings, changes nothing.
 5. The reported growth is exactly how many more items the script removes and adds.
 6. Tidying always finishes, whatever the score.
+7. Only the neighbors and matches that README.md describes are joined or swallowed, and a tidied script has none of them left.
+8. `from_edits` and `from_diff` keep each change where its source put it. The pieces of a script spell out both sequences, with what a change removes before what it adds.
 
 ## Other rules
 - A change that removes and adds nothing is accepted, and dropped.
 - A replacement slides only as far as both what it removes and what it adds repeat.
 - If either of two neighbors could slide to join the other, the earlier one moves.
+- A change that comes just after one that slid waits for the next pass, by when the two may have been joined.
 - Changes that touch are always joined, even whole blocks, and a change is never split.
 - The items before the first change and after the last are never swallowed.
-- The ready-made scores look at most 16 characters or lines from a boundary. A tab indents to the next multiple of 8 columns.
+- In prose, an insertion or a removal with an end inside a word scores less than one with both ends between words, however good its other end. The same goes for an end inside a character, against two inside words.
+- The ready-made scores look at most 16 characters, tokens or lines from a boundary. A tab indents to the next multiple of 8 columns.

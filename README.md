@@ -47,12 +47,12 @@ The items can be of any type that has `==`. A script is a list of `Change { star
 All but `from_diff` fail with an `InvalidScript`, which says where, if the script doesn't turn `before` into `after`.
 
 ## What tidying does
-It repeats these until none applies, and always tries the earlier ones first.
+Each of these is a pass over the whole script, from its start. Tidying runs the first one that changes anything, and repeats that until none does.
 1. **Slide.** A change moves along repeated items to its best position between its neighbors. A position's score is the total for both ends of what's removed and both ends of what's added. Of positions that tie, the last wins. Changes that touch become one.
 2. **Join.** A change that can slide all the way to a neighbor joins it.
 3. **Swallow.** A match becomes part of the changes around it if it has an awkward end, has at most `swallow_up_to` items, and is no longer than the longer side of each of them. Each swallowed item adds 2 to the growth.
 
-The last two spare an insertion or a removal whose ends are both natural, such as a new sentence or function.
+The last two spare an insertion or a removal whose ends are both natural, such as a new sentence or function. It isn't moved to join a neighbor, though a neighbor may slide to it, and no match beside it is swallowed.
 
 ## Scores
 A score is a function `(items, at) -> i32` that rates the boundary before `items[at]`, for `at` from 0 to `items.size`. Higher is better. A boundary above 0 is *natural*, and any other is *awkward*.
@@ -69,14 +69,29 @@ The ready-made ones are rules of thumb, so "Dr. " counts as the end of a sentenc
 Every boundary is scored once, and kept in four bytes. Two texts with 8 million characters between them and 200,000 changes take about 0.4 s. The slow case is many changes in one long run of repeated items, with a score that varies along the run, since each change has to try all of it. A thousand changes among 500,000 equal items then take about 7 s.
 
 ## What's proved
-These are proved of `tidy` for sequences of Int, with any scores. The code does nothing with an item but compare it.
+The proofs are for sequences of Int, with any scores. The code does nothing with an item but compare it. Their terms, such as "correct", "could slide" and a position's score, are defined in rules.stet and convert_rules.stet, which call none of the code.
+
+`tidy`:
 - It accepts every correct script, and refuses every other.
 - The tidied script turns the first sequence into exactly the second. None of its changes is empty, and no two touch.
 - No change could slide to a position that scores better, or to a later one that scores the same.
-- Tidying it again, with the same score and limit, changes nothing.
-- The growth is exact and never negative. It's 0 if `swallow_up_to` is.
-- It finishes and doesn't panic, as long as the same is true of the score.
+- No join or swallow is left to do.
+- A script of which all that is already true comes back as it is. So tidying again, with the same score and limit, changes nothing.
+- The function that merges two neighbors does so exactly when "What tidying does" says.
+- The growth is exact and never negative. The number of changes never rises, and the growth is at most twice `swallow_up_to` for each one by which it falls. It's 0 if every boundary is natural.
+- It finishes and doesn't panic, as long as the same is true of the score. That's proved of the ready-made scores.
 
-The proof about positions takes the meaning of "could slide" and of a position's score from the code's `repeats_at` and `of_change`. Those two are only tested, against separate definitions in tests/rules.tests. The definition of a correct script shares two one-line helpers with the code, `is_at_most` and `end`.
+The other calls, which also finish and don't panic:
+- `from_edits` accepts exactly the steps that turn the first sequence into the second. It returns a correct script, with one change for each step that removes or adds, in the same place.
+- `from_diff` returns one change for each item that's removed or added, in the same place. If the diff is a true account of two sequences, that's a correct script for them.
+- `pieces` accepts exactly the correct scripts. For each change it gives what's kept before it, what's removed and then what's added, and no run is empty. Skipping the added runs leaves the first sequence, and skipping the removed ones leaves the second.
 
-Also only tested: which neighbors are joined, which matches are swallowed, the ready-made scores, the conversions, `pieces` and speed. `from_edits` checks on every call that its script is correct.
+None of this covers running out of memory.
+
+## What's only tested
+- Which tidy script comes out, where several could. That depends on the order of the passes, and on their merging only by the function above. tests/model.tests compares it with a slow, plain version, on every script of up to five steps over two letters, and on long random ones.
+- What the ready-made scores say: how they class a boundary, how the classes rank, and which are natural. Their exact numbers aren't fixed.
+- That `diff.items` gives a true account of its sequences.
+- The reason and the place that an `InvalidScript` gives.
+- The default for `swallow_up_to`, and that each boundary is scored only once.
+- Speed. test/large.stet fails if its long scripts take quadratic time, and the times above were measured by hand.
