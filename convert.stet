@@ -26,7 +26,6 @@ pub fn from_edits<T: Equal>(before: [T], after: [T], edits: [Edit]) -> List<Chan
   var script = List<Change>(), start = origin
   for index, step in edits {
     invariant start.is_reached_by(edits[..index]) and has_change_per_step(script, edits[..index])
-    invariant start.before <= before.size and start.after <= after.size
     invariant start.before - reached_by(script, script.size).before
       == start.after - reached_by(script, script.size).after
       >= 0

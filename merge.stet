@@ -24,9 +24,9 @@ fn Sequences.merge_all<T: Equal>(
   for index, change in script {
     invariant @is_correct_to(done, match_start(script, index))
     invariant only_grew(script[..index], done, scores.merge_cost(kind))
+    invariant if done.size == index { done == script[..index] }
 
     // The script is copied as it is, up to the first change that can be dropped or merged.
-    invariant if done.size == index { done == script[..index] }
     invariant (done.size == index) == @has_none_to_merge(scores, script, index, kind)
 
     if change.start == change.end { continue }
