@@ -108,6 +108,54 @@ test tidied {
   "Eggs, ham <pie, ham >and tea"             => "Eggs, <ham pie, >ham and tea"
 }
 
+// A flag with a region's name hidden after it, in tag characters.
+fn flag_of(region: Str) -> Text {
+  var flag = "🏴"
+  for c in region.chars {
+    flag.push_char(Char.of(u32(0xe0000 + Int(c))) else panic("it's a tag"))
+  }
+
+  flag + "\u{e007f}"
+}
+
+test "an insertion of whole characters isn't slid into one" {
+  marked = each(
+    "Go 🇫🇷<🇺🇦>🇺🇸 now",
+    "Go {flag_of("gbwls")}<{flag_of("gbsct")}>{flag_of("gbeng")} now",
+    unicode.nfd("오늘<학교>한국어"),
+  )
+  expect tidied(marked) == marked
+}
+
+test "a boundary is inside a character exactly when a reader sees one there" {
+  characters: List<Text> = [
+    "a",
+    " ",
+    "\r\n",
+    "e\u{301}",
+    "👍🏽",
+    "👩\u{200d}🚀",
+    "🇺🇦",
+    flag_of("gbsct"),
+    unicode.nfd("한"),
+    "น้ำ",
+    "क्षि",
+    "ه\u{200d}",
+    "ی\u{200c}",
+  ]
+  for first in characters {
+    for second in characters {
+      chars = (first + second).char_list()
+      for at in 1..chars.size {
+        is_inside = by_char(chars, at) == Boundary.inside_character.score
+        expect is_inside == (at != first.char_count())
+      }
+
+      expect by_token([first[..], second[..]], 1) != Boundary.inside_character.score
+    }
+  }
+}
+
 test "a boundary scores the same by token as by character" (picks: List<u8>) {
   pieces: List<Str> = ["Go", " ", ".", "”", "\n", "\r\n", "。", "é", ", ", "                    "]
   tokens = picks.map(pick => pieces[Int(pick) % pieces.size])
