@@ -22,4 +22,6 @@
 - Changes that touch are always joined, even whole blocks, and a change is never split.
 - The items before the first change and after the last are never swallowed.
 - In prose, an insertion or a removal with an end inside a word scores less than one with both ends between words, however good its other end. The same goes for an end inside a character, against two inside words.
-- The ready-made scores look at most 16 characters, tokens or lines from a boundary. A tab indents to the next multiple of 8 columns.
+- A character is what Unicode calls a grapheme, such as a letter with its accents, or a flag.
+- The ready-made scores look at most 16 Chars, tokens or lines from a boundary. So `by_char` may cut the ninth or a later flag of an unbroken row, which comparing by graphemes avoids.
+- A tab indents to the next multiple of 8 columns.

@@ -22,8 +22,8 @@ table Boundary       | score: Score {
   inside_character   | -1000
 }
 
-// How many characters before a boundary are looked at. It keeps a long run of spaces from being
-// read again for each boundary in it.
+// How many characters before a boundary are looked at. It keeps a long run of spaces or flags from
+// being read again for each boundary in it.
 const context_size = 16
 
 // Scores the boundary before `chars[at]`, in a text that's compared by characters.
@@ -56,7 +56,7 @@ fn first_char(text: Str) -> Char? {
 fn boundary(behind: [Char], ahead: Char?) -> Boundary {
   previous = behind.last() else return :text_edge
   next = ahead else return :text_edge
-  if are_one_character(previous, next) { return :inside_character }
+  if continues_character(behind, next) { return :inside_character }
 
   words = trim_end(behind, c => c.is_space())
   if previous == '\n' {
@@ -93,15 +93,17 @@ fn trim_end(chars: [Char], is_trimmed: fn(Char) -> Bool) -> [Char] {
   chars[..last + 1]
 }
 
-const zero_width_joiner: Char = '\u{200d}'
+// Whether `next` is part of the character that a reader sees just before it, as an accent is, or
+// the second half of a flag.
+fn continues_character(behind: [Char], next: Char) -> Bool {
+  // This halves the time for English. Two printable ASCII characters are never one.
+  if behind.last() is some(' '..='~') and next is ' '..='~' { return false }
 
-// Knows CR LF, accents, skin tones and joined emoji. For all of Unicode's rules, compare graphemes.
-fn are_one_character(previous: Char, next: Char) -> Bool {
-  (previous == '\r' and next == '\n')
-    or previous == zero_width_joiner
-    or next == zero_width_joiner
-    or next is '\u{1f3fb}'..='\u{1f3ff}'
-    or unicode.category(next) is :nonspacing_mark | :spacing_mark | :enclosing_mark
+  var text = ""
+  for c in behind { text.push_char(c) }
+  at = text.size
+  text.push_char(next)
+  unicode.grapheme_start(text, at) < at
 }
 
 fn is_line_break(c: Char) -> Bool { c is '\n' | '\r' }

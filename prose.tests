@@ -156,6 +156,14 @@ test "a boundary is inside a character exactly when a reader sees one there" {
   }
 }
 
+test "in a row of flags, the first eight are told apart, and no whole one is taken for half" {
+  chars = "🇺🇦".repeat(12).char_list()
+  for at in 1..chars.size {
+    is_inside = by_char(chars, at) == Boundary.inside_character.score
+    expect is_inside == (at % 2 == 1 and at < 16)
+  }
+}
+
 test "a boundary scores the same by token as by character" (picks: List<u8>) {
   pieces: List<Str> = ["Go", " ", ".", "”", "\n", "\r\n", "。", "é", ", ", "                    "]
   tokens = picks.map(pick => pieces[Int(pick) % pieces.size])
