@@ -123,6 +123,13 @@ test "a new function gets its own closing brace" {
   expect tidied_marks([" f \{", "   1", "+}", "+", "+g \{", "+  2", " }"]) == "   ++++"
 }
 
+test "a new block gets its own closing word, though a bracket follows the word" {
+  rows: List<Str> = [
+    " it(a, function()", "   1", " end)", "+it(b, function()", "+  2", "+end)", " run()",
+  ]
+  expect tidied_marks(rows) == "   +++ "
+}
+
 test "a new first method gets its own decorator" {
   rows: List<Str> = [
     " class A:", "   @cached", "+  def b():", "+    1", "+", "+  @cached", "   def a():",
