@@ -38,6 +38,20 @@ test "a line that only starts like a closing word closes nothing" {
     == :between_siblings
 }
 
+test "a closing word that's used as a name closes nothing" {
+  line = each(
+    "done()",
+    "done <- true",
+    "done: true",
+    "end--",
+    "end -= 1",
+    "end >= 0",
+    "end |= 1",
+    "fi.close()",
+  )
+  expect boundary("a()", line) == :between_siblings
+}
+
 test indentation {
   "a b"        => 0
   "   a"       => 3
@@ -128,6 +142,36 @@ test "a new block gets its own closing word, though a bracket follows the word" 
     " it(a, function()", "   1", " end)", "+it(b, function()", "+  2", "+end)", " run()",
   ]
   expect tidied_marks(rows) == "   +++ "
+}
+
+test "a new block is shown whole, however its last line goes on, and wherever its source put it" {
+  closer = each("}", ")", "]", "end", "fi", "done", "esac")
+  rest = each(
+    "",
+    "\r\n",
+    ")",
+    "})",
+    "]",
+    ",",
+    ";",
+    " ;;",
+    "  # note",
+    " -- note",
+    " < in",
+    " <<< $a",
+    " > out",
+    " >> out",
+    " | sort",
+  )
+  margin = each("", "\t")
+  lines = ["a", "  1", "{closer}{rest}", "b", "  1", "{closer}{rest}", "c"]
+
+  start = each(1..=3)
+  rows = List.filled_by(
+    lines.size,
+    i => "{if start <= i < start + 3 { "+" } else { " " }}{margin}{lines[i]}",
+  )
+  expect tidied_marks(rows.map(row => row[..])) == "   +++ "
 }
 
 test "a new first method gets its own decorator" {
