@@ -25,3 +25,4 @@
 - A character is what Unicode calls a grapheme, such as a letter with its accents, or a flag.
 - The ready-made scores look at most 16 Chars, tokens or lines from a boundary. So `by_char` may cut the ninth or a later flag of an unbroken row, which comparing by graphemes avoids.
 - A tab indents to the next multiple of 8 columns.
+- In indented text, a line closes a block if it starts with a closing bracket or tag, or with `end`, `fi`, `done`, `esac`, `else`, `elif`, `except` or `finally` as a keyword. A closing bracket, a comma, a semicolon, a `#` or `--` comment, or a shell's redirection may follow the word.

@@ -75,13 +75,22 @@ fn indentation(line: Str) -> Int {
 
 const closing_prefixes: List<Text> = ["}", ")", "]", "</", "else ", "elif ", "except "]
 
-const closing_lines: List<Text> = [
+const closing_words: List<Text> = [
   "end", "fi", "done", "esac", "else", "else:", "except:", "finally:",
 ]
+
+// What may follow a closing word: punctuation, a comment or a shell's redirection. Before anything
+// else, as in `end = 5` or `done()`, the word is just a name.
+const trailers: List<Text> = [")", "]", "}", ",", ";", "#", "-- ", "< ", "<<< ", "> ", ">> ", "| "]
 
 // Whether a line finishes the block above it, or starts that block's next branch.
 fn is_closer(line: Str) -> Bool {
   text = line.trim()
   closing_prefixes.any(prefix => text.starts_with(prefix))
-    or closing_lines.any(whole => text == whole)
+    or closing_words.any(word => text.strip_prefix(word) is some(rest) and is_trailer(rest))
+}
+
+fn is_trailer(rest: Str) -> Bool {
+  text = rest.trim_start()
+  text.is_empty() or trailers.any(trailer => text.starts_with(trailer))
 }
