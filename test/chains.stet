@@ -4,9 +4,9 @@
 import readable { Edit }
 import readable/prose
 
-const count = 20_000
+const count = 50_000
 
-// About a hundred times what any of these takes, and less than quadratic work would.
+// Far more than any of these takes, and less than quadratic work would.
 const time_limit = 5s
 
 type Problem = too_slow(Text) | wrong_text(Text)
@@ -33,10 +33,11 @@ fn parse(marked: Str) -> Example {
   example
 }
 
-// Tidies the parts one after another, each repeated many times.
-fn check(parts: [Str]) {
+// Tidies a script in which each of `parts` is repeated many times, before the next one starts.
+fn check(parts: [Str], opening: Str = "", closing: Str = "") {
   name = parts.join(" and then ")
-  Example { before, after, edits } = parse(parts.map(each => each.repeat(count)).join(""))
+  middle = parts.map(repeated => repeated.repeat(count)).join("")
+  Example { before, after, edits } = parse("{opening}{middle}{closing}")
   script = readable.from_edits(before, after, edits)
 
   start = Clock.monotonic()
@@ -48,4 +49,32 @@ fn check(parts: [Str]) {
   if shown != after { fail Problem.wrong_text(name) }
 }
 
-fn main() { check(["0< 00>"]) }
+// Every text of up to `size` characters, of which each is a letter, a space or a line break.
+fn texts_up_to(size: Size) -> List<Text> {
+  var texts: List<Text> = [""]
+  for _ in 0..size {
+    texts = [Text("")] + texts.flat_map(rest => ["a{rest}", " {rest}", "\n{rest}"])
+  }
+
+  texts
+}
+
+fn main() {
+  check(["0< 00>"])
+
+  // Every small insertion and removal, made all along a text.
+  for text in texts_up_to(3) {
+    check(["a<{text}>"])
+    check(["a[{text}]"])
+    check(["aa<a{text}>"], opening: "b")
+  }
+
+  // A random search found these. Their links are slides, and then joins and swallows too.
+  check(["..[a a]<.>[ ...][.]"])
+  check(["[a]", "a[aabb]"], opening: "[bbbb]b", closing: "a[aaba]")
+  check(["[b]<b>bb", "[aaa][bab]bbaa"], opening: "[abab]<bb>[a]")
+  check(["\n<\n\n\n>bb[bb\n]<b><\nbbb>[\na]<b><\n>", "aa\nb[b]"], opening: "[\n]", closing: "<b\n>")
+
+  // Two chains that are far apart advance in the same passes.
+  check(["0< 00>", "We left. <We ate. >Go on. ", "0< 00>"])
+}
