@@ -8,52 +8,74 @@ part of readable
 // - `:around_stray` are separated by a coincidental match, of at most that many items.
 type Neighbors = touching | reachable | around_stray(Size)
 
-// Merges all neighbors of one kind, and drops the changes that do nothing.
-fn Sequences.merge_all<T: Equal>(
-  self,
-  scores: Scores,
-  script: [Change],
-  kind: Neighbors,
-) -> List<Change> {
-  proved require @is_correct(script) and @is_covered_by(scores)
-  claim @is_correct(result)
-  claim only_grew(script, result, scores.merge_cost(kind))
-  claim (result.size >= script.size) == @has_none_to_merge(scores, script, script.size, kind)
+// Drops the changes that do nothing, and merges those that touch. A diff has a change for each
+// item, so this leaves far fewer to keep track of.
+fn Sequences.compacted<T: Equal>(self, script: [Change]) -> List<Change> {
+  proved require @is_correct(script)
+  claim @is_correct(result) and only_grew(script, result, 0)
+  claim every change in result { not change.is_empty() }
+  claim if are_apart(script) { result == script }
 
   var done = List<Change>()
   for index, change in script {
     invariant @is_correct_to(done, match_start(script, index))
-    invariant only_grew(script[..index], done, scores.merge_cost(kind))
-    invariant if done.size == index { done == script[..index] }
+      and only_grew(script[..index], done, 0)
+    invariant every kept in done { not kept.is_empty() }
+    invariant if are_apart(script) { done == script[..index] }
 
-    // The script is copied as it is, up to the first change that can be dropped or merged.
-    invariant (done.size == index) == @has_none_to_merge(scores, script, index, kind)
+    if change.is_empty() { continue }
 
-    if change.start == change.end { continue }
-
-    // A merged change may qualify where its parts didn't, so it's tried against the earlier ones.
-    var current = change
-    spec earlier = done
-    while done.last() is some(previous) and @merge(scores, previous, current, kind) is some(both) {
-      // Together, `done` and `current` do the work of every change so far.
-      invariant @is_correct_to(done, current.start)
-      invariant current.start.is_at_most(current.end) and @is_match(current.end, change.end)
-      invariant if done.size == earlier.size {
-        done == earlier and current == change
-      } else {
-        @may_merge(scores, earlier[earlier.size - 1], change, kind)
-      }
-
-      invariant only_grew(earlier + [change], done + [current], scores.merge_cost(kind))
-
-      current = both
-      _ = done.pop()
+    if done.last() is some(previous) and previous.end == change.start {
+      done[done.size - 1] = previous.through(change)
+    } else {
+      done.push(change)
     }
-
-    done.push(current)
   }
 
   done
+}
+
+// Merges the change at each of `places` with the one before it, if they're neighbors of that kind.
+fn Sequences.merge_all<T: Equal>(
+  self,
+  scores: Scores,
+  edit draft: Draft,
+  places: [Int],
+  kind: Neighbors,
+) {
+  proved require @is_sound(draft) and draft.disturbed.is_empty() and @is_covered_by(scores)
+  claim @is_sound(draft) and draft.follows(old draft)
+  claim only_grew(old draft.changes, draft.changes, scores.merge_cost(kind))
+  claim draft.disturbed.is_empty() or live_count(draft.changes) < live_count(old draft.changes)
+  claim every place in places {
+    draft.disturbed.has(place) or @is_apart_at(scores, draft, place, kind)
+  }
+
+  claim draft.disturbed.is_empty()
+    or any place in 0..draft.changes.size { not @is_apart_at(scores, old draft, place, kind) }
+
+  // A merged change may qualify where its parts didn't, so it's tried again with both neighbors.
+  var pending = places.reversed()
+  while pending.pop() is some(place) {
+    invariant @is_sound(draft) and draft.follows(old draft)
+    invariant only_grew(old draft.changes, draft.changes, scores.merge_cost(kind))
+    invariant draft.disturbed.is_empty()
+      or live_count(draft.changes) < live_count(old draft.changes)
+    invariant every seen in places {
+      pending.has(seen) or draft.disturbed.has(seen) or @is_apart_at(scores, draft, seen, kind)
+    }
+
+    invariant draft.disturbed.is_empty()
+      or any seen in 0..draft.changes.size { not @is_apart_at(scores, old draft, seen, kind) }
+    decreases (live_count(draft.changes), pending.size)
+
+    site = draft.site(place) else continue
+    earlier = site.earlier else continue
+    both = @merge(scores, earlier, site.change, kind) else continue
+
+    draft.put_merged(place, both)
+    pending.extend([draft.links[place].next, place])
+  }
 }
 
 // Returns one change that does the work of two, if they're neighbors of the given kind.
@@ -140,19 +162,5 @@ spec fn Sequences.may_merge<T: Equal>(
     :touching => first.end == second.start
     :reachable => @may_join(scores, first, second)
     :around_stray(limit) => scores.may_swallow(first, second, limit)
-  }
-}
-
-// Whether a pass has nothing to drop or merge among the first `count` changes.
-spec fn Sequences.has_none_to_merge<T: Equal>(
-  self,
-  scores: Scores,
-  script: [Change],
-  count: Int,
-  kind: Neighbors,
-) -> Bool {
-  every i in 0..count {
-    script[i].start != script[i].end
-      and (i == 0 or not @may_merge(scores, script[i - 1], script[i], kind))
   }
 }

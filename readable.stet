@@ -7,7 +7,17 @@
 
 pub module
 
-part script, boundaries, slide, merge, convert, rules, convert_rules, proofs/progress
+part script
+part boundaries
+part draft
+part due
+part slide
+part merge
+part convert
+part rules
+part convert_rules
+part proofs/progress
+part proofs/sites
 
 import diff
 
@@ -70,47 +80,62 @@ fn Sequences.settle<T: Equal>(
   proved require @is_correct(script) and @is_covered_by(scores)
   claim @is_correct(result) and @is_tidy(scores, result, swallow_up_to)
   claim if @is_tidy(scores, script, swallow_up_to) { result == script }
-  claim only_grew(script, result, scores.swallow_cost(swallow_up_to))
+  claim result.size <= script.size
+    and 0
+      <= edited_items(result) - edited_items(script)
+      <= scores.swallow_cost(swallow_up_to) * (script.size - result.size)
   claim terminates
 
-  var current = copy script
-  while @improved(scores, current, swallow_up_to) is some(better) {
-    decreases (current.size, scores.total_slack(current))
+  var draft = Draft(@compacted(script))
+  var due = Due.everywhere(draft.changes.size)
+  spec first = draft
+  prove if @is_tidy(scores, script, swallow_up_to) { @is_finished(scores, first, swallow_up_to) }
 
-    current = better
+  while @improve(scores, edit draft, edit due, swallow_up_to) {
+    invariant @is_sound(draft) and draft.disturbed.is_empty()
+    invariant @is_tracked(scores, draft, due, swallow_up_to)
+    invariant only_grew(script, draft.changes, scores.swallow_cost(swallow_up_to))
+    invariant if @is_finished(scores, first, swallow_up_to) { draft == first }
+    decreases (live_count(draft.changes), scores.total_slack(draft.changes))
+
+    due.take_disturbed(edit draft)
   }
 
-  current
+  proof finished_is_tidy(self, scores, draft, swallow_up_to)
+  proof growth_by_size(script, draft, scores.swallow_cost(swallow_up_to))
+  draft.script()
 }
 
-// Returns the result of the first pass that changes the script, or none if it's tidy.
-fn Sequences.improved<T: Equal>(
+// Runs the passes until one changes the draft, and returns false if none does.
+fn Sequences.improve<T: Equal>(
   self,
   scores: Scores,
-  script: [Change],
+  edit draft: Draft,
+  edit due: Due,
   swallow_up_to: Size,
-) -> List<Change>? {
-  proved require @is_correct(script) and @is_covered_by(scores)
-  claim if result is some(better) {
-    @is_correct(better)
-      and scores.is_progress(script, better)
-      and only_grew(script, better, scores.swallow_cost(swallow_up_to))
+) -> Bool {
+  proved require @is_sound(draft) and draft.disturbed.is_empty() and @is_covered_by(scores)
+  proved require @is_tracked(scores, draft, due, swallow_up_to)
+  claim @is_sound(draft) and @is_tracked(scores, draft, due, swallow_up_to)
+  claim only_grew(old draft.changes, draft.changes, scores.swallow_cost(swallow_up_to))
+  claim if result {
+    scores.is_progress(old draft.changes, draft.changes)
+  } else {
+    draft == old draft
   }
 
-  claim (result is none) == @is_tidy(scores, script, swallow_up_to)
+  claim result != @is_finished(scores, old draft, swallow_up_to)
 
-  normalized = @merge_all(scores, script, :touching)
-  if normalized.size < script.size { return normalized }
+  @merge_all(scores, edit draft, drain(edit due.touch), :touching)
+  if not draft.disturbed.is_empty() { return true }
 
-  slid = @slide_all(scores, script)
-  if slid != script { return slid }
+  @slide_all(scores, edit draft, drain(edit due.slide))
+  if not draft.disturbed.is_empty() { return true }
 
-  joined = @merge_all(scores, script, :reachable)
-  if joined.size < script.size { return joined }
+  @merge_all(scores, edit draft, drain(edit due.join), :reachable)
+  if not draft.disturbed.is_empty() { return true }
 
   // This comes last, because it's the only pass that makes the script longer.
-  swallowed = @merge_all(scores, script, :around_stray(swallow_up_to))
-  if swallowed.size < script.size { return swallowed }
-
-  none
+  @merge_all(scores, edit draft, drain(edit due.swallow), :around_stray(swallow_up_to))
+  not draft.disturbed.is_empty()
 }

@@ -3,31 +3,44 @@
 
 part of readable
 
-// Moves each change to its best position between its neighbors. One that comes just after a change
-// that moved waits for the next pass, by when the two may have been joined.
-fn Sequences.slide_all<T: Equal>(self, scores: Scores, script: [Change]) -> List<Change> {
-  proved require @is_correct(script) and @is_covered_by(scores)
-  claim @is_correct(result) and edited_items(result) == edited_items(script)
-  claim result == script or scores.is_progress(script, result)
-  claim (result == script) == @are_best_placed(scores, script)
+// Moves the change at each of `places` to its best position between its neighbors. One that comes
+// just after a change that moved waits for the next pass, by when the two may have been joined.
+fn Sequences.slide_all<T: Equal>(self, scores: Scores, edit draft: Draft, places: [Int]) {
+  proved require @is_sound(draft) and draft.disturbed.is_empty() and @is_covered_by(scores)
+  claim @is_sound(draft) and draft.follows(old draft)
+  claim only_grew(old draft.changes, draft.changes, 0)
+  claim draft.disturbed.is_empty() or scores.is_progress(old draft.changes, draft.changes)
+  claim every place in places {
+    draft.disturbed.has(place) or @is_best_at(scores, draft, place)
+  }
 
-  var slid = copy script
-  for index in 0..script.size {
-    invariant slid.size == script.size and @is_correct(slid)
-    invariant slid[index..] == script[index..] and edited_items(slid) == edited_items(script)
-    invariant slid == script or scores.is_progress(script, slid)
-    invariant (slid == script) == every i in 0..index { @is_best_placed(scores, script, i) }
+  claim draft.disturbed.is_empty()
+    or any place in places { not @is_best_at(scores, old draft, place) }
+
+  var waiting: Int? = none
+  for index, place in places {
+    invariant @is_sound(draft) and draft.follows(old draft)
+    invariant only_grew(old draft.changes, draft.changes, 0)
+    invariant draft.disturbed.is_empty() or scores.is_progress(old draft.changes, draft.changes)
+    invariant if waiting is some(next) { draft.disturbed.has(next) }
+    invariant every seen in places[..index] {
+      draft.disturbed.has(seen) or @is_best_at(scores, draft, seen)
+    }
+
+    invariant draft.disturbed.is_empty()
+      or any seen in places { not @is_best_at(scores, old draft, seen) }
 
     // Following a neighbor at once would make a row of changes chase each other down a long run, or
     // each cross all the room that the others left. Either takes quadratic time.
-    if index > 0 and slid[index - 1] != script[index - 1] { continue }
+    if waiting == place { continue }
 
-    change = slid[index]
-    shift = @best_shift(scores, change, match_start(slid, index), @match_end(slid, index + 1))
-    slid[index] = change.moved(shift)
+    site = draft.site(place) else continue
+    shift = @best_shift(scores, site.change, site.floor(), site.ceiling(@end()))
+    if shift != 0 {
+      draft.put(place, site.change.moved(shift))
+      waiting = draft.links[place].next
+    }
   }
-
-  slid
 }
 
 // How far to move a change so that it scores best. Of positions that tie, the last wins.

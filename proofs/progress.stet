@@ -4,8 +4,8 @@ part of readable
 
 // Each pass either leaves fewer changes, or moves some to positions that they prefer.
 spec fn Scores.is_progress(self, script: [Change], next: [Change]) -> Bool {
-  next.size < script.size
-    or (next.size == script.size and @total_slack(next) < @total_slack(script))
+  live_count(next) < live_count(script)
+    or (live_count(next) == live_count(script) and @total_slack(next) < @total_slack(script))
 }
 
 spec fn Scores.total_slack(self, script: [Change]) -> Int {
@@ -23,11 +23,15 @@ spec fn Scores.slack(self, change: Change) -> Int {
 }
 
 // Whether `next` has no more changes than `script`, and is longer by at most `cost` for each one
-// that's gone.
+// that's gone. Empty changes don't count.
 spec fn only_grew(script: [Change], next: [Change], cost: Int) -> Bool {
-  next.size <= script.size
-    and 0 <= edited_items(next) - edited_items(script) <= cost * (script.size - next.size)
+  live_count(next) <= live_count(script)
+    and 0
+      <= edited_items(next) - edited_items(script)
+      <= cost * (live_count(script) - live_count(next))
 }
+
+spec fn live_count(script: [Change]) -> Int { script.count(change => change.start != change.end) }
 
 // The most that one merge can add to a script.
 spec fn Scores.merge_cost(self, kind: Neighbors) -> Int {
@@ -36,4 +40,16 @@ spec fn Scores.merge_cost(self, kind: Neighbors) -> Int {
 
 spec fn Scores.swallow_cost(self, limit: Int) -> Int {
   if @are_all_natural() { 0 } else { 2 * limit }
+}
+
+// A draft's script has no empty changes, so its size is what counts.
+proof fn growth_by_size(script: [Change], draft: Draft, cost: Int) {
+  require cost >= 0 and only_grew(script, draft.changes, cost)
+  claim draft.script().size <= script.size
+    and 0
+      <= edited_items(draft.script()) - edited_items(script)
+      <= cost * (script.size - draft.script().size)
+
+  prove draft.script().size == live_count(draft.changes) and live_count(script) <= script.size
+  prove edited_items(draft.script()) == edited_items(draft.changes)
 }
