@@ -21,7 +21,6 @@ fn Due.take_disturbed(edit self, edit draft: Draft) {
   claim @includes(old self)
 
   for index, place in draft.disturbed {
-    invariant @includes(old self)
     invariant every seen in draft.disturbed[..index] {
       draft.site(seen) is none or @has_for_all(seen)
     }

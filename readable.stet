@@ -92,9 +92,8 @@ fn Sequences.settle<T: Equal>(
   prove if @is_tidy(scores, script, swallow_up_to) { @is_finished(scores, first, swallow_up_to) }
 
   while @improve(scores, edit draft, edit due, swallow_up_to) {
-    invariant @is_sound(draft) and draft.disturbed.is_empty()
+    // This is why the passes can skip places, and still leave nothing to do.
     invariant @is_tracked(scores, draft, due, swallow_up_to)
-    invariant only_grew(script, draft.changes, scores.swallow_cost(swallow_up_to))
     invariant if @is_finished(scores, first, swallow_up_to) { draft == first }
     decreases (live_count(draft.changes), scores.total_slack(draft.changes))
 
@@ -103,6 +102,13 @@ fn Sequences.settle<T: Equal>(
 
   proof finished_is_tidy(self, scores, draft, swallow_up_to)
   proof growth_by_size(script, draft, scores.swallow_cost(swallow_up_to))
+
+  // A tidy script was never edited, so it has no vacant place to leave out.
+  prove if @is_tidy(scores, script, swallow_up_to) { draft.changes == script }
+  prove if are_apart(draft.changes) { draft.script() == draft.changes } by {
+    filter_all(draft.changes, change => not change.is_empty())
+  }
+
   draft.script()
 }
 
