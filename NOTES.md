@@ -3,6 +3,10 @@
 ## Open questions
 - Should tidying also shorten a wasteful script? The spec only speaks of a script becoming longer, so it doesn't. If the source replaces "cat" with "car" whole, or even "cat" with "cat", that stays one change.
 - Should neighbors join whenever they can? The spec says that the score guides it, so an insertion or a removal with natural boundaries at both ends isn't moved to join one. Otherwise a new function would lose its closing brace to an edit just above it.
+- Should a join be refused if it cuts a word? Today only natural ends stop one, and a word's ends aren't natural, so `Put it [+inside or +]in[+,+]` becomes `Put it in[+side or in,+]`. The alternative is to compare the scores before and after, which would leave some scattered insertions ungathered.
+- Should a change be split, or widened, to reach natural boundaries? Today it's neither. A new paragraph that its source left touching an edit still starts midway, as in `The [-cat-][+sun set.¶The dog+] sat`, and `c[-a-][+u+]t` stays inside its word. The same goes for a source that cuts a character, as in `🇺[-🇸-][+🇦+]`. Widening would make more scripts longer.
+- Are the two slow cases in README.md acceptable? Curing the first would probably change which tidy script comes out. The second needs a record of how far each change can slide.
+- How many conventions should the ready-made scores know? They don't know closing lines such as `end if` and `endif`, so a new block may be shown starting with the old one's. Nor does a lone CR start a line of prose. A caller can pass a score of their own.
 
 ## Rules that must always hold
 1. The tidied script still turns the first sequence into exactly the second.

@@ -35,7 +35,7 @@ fn text_of(chars: [Char]) -> Text { chars.map(c => "{c}").join("") }
 demo/main.stet does the same for lines of code.
 
 ## Scripts
-The items can be of any type that has `==`. A script is a list of `Change { start, end }` in order, where each end is a `Position { before, after }` in both sequences. A change replaces `before[start.before..end.before]` with `after[start.after..end.after]`. What's kept between two changes is a *match*.
+The items can be of any type that has `==`, as long as each item equals itself, and two that equal a third equal each other. Ignoring case or spacing is fine, but with an `==` that allows a tolerance, the tidied script can be wrong. A script is a list of `Change { start, end }` in order, where each end is a `Position { before, after }` in both sequences. A change replaces `before[start.before..end.before]` with `after[start.after..end.after]`. What's kept between two changes is a *match*.
 
 | Call | What it does |
 |-|-|
@@ -66,7 +66,11 @@ A score is a function `(items, at) -> i32` that rates the boundary before `items
 The ready-made ones are rules of thumb, so "Dr. " counts as the end of a sentence. For one of your own, pass a closure. This one favors changes that start just after a 0: `(items, at) => if at == 0 or items[at - 1] == 0 { 1 } else { 0 }`.
 
 ## Speed
-Every boundary is scored once, and kept in four bytes. Two texts with 8 million characters between them and 200,000 changes take about 0.4 s. The slow case is many changes in one long run of repeated items, with a score that varies along the run, since each change has to try all of it. A thousand changes among 500,000 equal items then take about 7 s.
+Every boundary is scored once, and kept in four bytes. Two texts with 8 million characters between them and 200,000 changes take about 0.5 s, since a pass only looks again where something has changed.
+
+A long run of repeated items can still take quadratic time, because a change tries all of the run each time that it or a neighbor changes. That's been seen in two cases:
+- Many changes are in one run, and the score varies along it. A thousand changes among 500,000 equal items take about 5 s.
+- One change is in the run, and its neighbor takes in thousands of others, one at a time. With a run of 128,000 items and 32,000 such changes, that takes about half a minute.
 
 ## What's proved
 The proofs are for sequences of Int, with any scores. The code does nothing with an item but compare it. Their terms, such as "correct", "could slide" and a position's score, are defined in rules.stet and convert_rules.stet, which call none of the code.
@@ -74,10 +78,10 @@ The proofs are for sequences of Int, with any scores. The code does nothing with
 `tidy`:
 - It accepts every correct script, and refuses every other.
 - The tidied script turns the first sequence into exactly the second. None of its changes is empty, and no two touch.
-- No change could slide to a position that scores better, or to a later one that scores the same.
+- No change could slide, between its neighbors, to a position that scores better, or to a later one that scores the same.
 - No join or swallow is left to do.
 - A script of which all that is already true comes back as it is. So tidying again, with the same score and limit, changes nothing.
-- The function that merges two neighbors does so exactly when "What tidying does" says.
+- The function that joins two neighbors, or swallows their match, does so exactly when "What tidying does" says.
 - The growth is exact and never negative. The number of changes never rises, and the growth is at most twice `swallow_up_to` for each one by which it falls. It's 0 if every boundary is natural.
 - It finishes and doesn't panic, as long as the same is true of the score. That's proved of the ready-made scores.
 
@@ -89,9 +93,9 @@ The other calls, which also finish and don't panic:
 None of this covers running out of memory.
 
 ## What's only tested
-- Which tidy script comes out, where several could. That depends on the order of the passes, and on their merging only by the function above. tests/model.tests compares it with a slow, plain version, on every script of up to five steps over two letters, and on long random ones.
+- Which tidy script comes out, where several could. That depends on the order of the passes, and on their joining and swallowing only by the function above. tests/model.tests compares it with a slow, plain version, on every script of up to five steps over two letters, and on long random ones.
 - What the ready-made scores say: how they class a boundary, how the classes rank, and which are natural. Their exact numbers aren't fixed.
 - That `diff.items` gives a true account of its sequences.
 - The reason and the place that an `InvalidScript` gives.
 - The default for `swallow_up_to`, and that each boundary is scored only once.
-- Speed. test/large.stet fails if its long scripts take quadratic time, and the times above were measured by hand.
+- Speed. test/large.stet and test/chains.stet fail if their long scripts take quadratic time, and the times above were measured by hand.
