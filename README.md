@@ -66,11 +66,11 @@ A score is a function `(items, at) -> i32` that rates the boundary before `items
 The ready-made ones are rules of thumb, so "Dr. " counts as the end of a sentence. For one of your own, pass a closure. This one favors changes that start just after a 0: `(items, at) => if at == 0 or items[at - 1] == 0 { 1 } else { 0 }`.
 
 ## Speed
-Every boundary is scored once, and kept in four bytes. Two texts with 8 million characters between them and 200,000 changes take about 0.5 s, since a pass only looks again where something has changed.
+Every boundary is scored once, and kept in four bytes. Two texts with 8 million characters between them and 200,000 changes take about 0.5 s, since a pass only looks again where something has changed. Scoring as much text that isn't ASCII takes about 2 s.
 
 A long run of repeated items can still take quadratic time, because a change tries all of the run each time that it or a neighbor changes. That's been seen in two cases:
 - Many changes are in one run, and the score varies along it. A thousand changes among 500,000 equal items take about 5 s.
-- One change is in the run, and its neighbor takes in thousands of others, one at a time. With a run of 128,000 items and 32,000 such changes, that takes about half a minute.
+- One change is in the run, and its neighbor takes in thousands of others, one at a time. With a run of 128,000 items and 32,000 such changes, that takes about 40 s.
 
 ## What's proved
 The proofs are for sequences of Int, with any scores. The code does nothing with an item but compare it. Their terms, such as "correct", "could slide" and a position's score, are defined in rules.stet and convert_rules.stet, which call none of the code.
