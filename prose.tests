@@ -108,6 +108,37 @@ test tidied {
   "Eggs, ham <pie, ham >and tea"             => "Eggs, <ham pie, >ham and tea"
 }
 
+fn tidied_with_growth(marked: Str, swallow_up_to: Size = 3) -> (Text, Int) {
+  example = marks.parse(marked)
+  result = readable.tidy(example.before, example.after, example.script, by_char, swallow_up_to)
+  (example.marked(result.script), result.growth)
+}
+
+test "a join that would cut a word is refused" {
+  expect tidied_with_growth("a <big >red< and tired> fox") == ("a <big >red <and tired >fox", 0)
+
+  marked =
+    each("a <big >red <and tired >fox", "Pay <1500 or >150<,> now.", "Go [today or ]to[,] now")
+  expect tidied(marked) == marked
+}
+
+test "a join that would part a letter from its accent is refused" {
+  marked = "Two <cafe\u{301}s or one >cafe<teria> now"
+  expect tidied(marked) == marked
+}
+
+test "the match that a refused join leaves may still be swallowed" {
+  marked = "Pay <$150 or >$15<, whichever is less>."
+  expect tidied_with_growth(marked) == ("Pay [$15]<$150 or $15, whichever is less>.", 6)
+  expect tidied_with_growth(marked, swallow_up_to: 0) == (marked, 0)
+}
+
+test "a join is made if it leaves the worst end no worse" {
+  expect tidied_with_growth("I met <Ann Lee and >Ann<'s son>.")
+    == ("I met Ann< Lee and Ann's son>.", 0)
+  expect tidied("We ate. We l<augh>e<d. We le>ft.") == "We ate. <We laughed. >We left."
+}
+
 // A flag with a region's name hidden after it, in tag characters.
 fn flag_of(region: Str) -> Text {
   var flag = "🏴"
