@@ -95,6 +95,15 @@ fn Sequences.merge<T: Equal>(
         <= scores.merge_cost(kind)
   }
 
+  // Only a swallow can give a reader a worse cut than the two changes already had.
+  claim if result is some(both) and kind is not :around_stray(_) {
+    every floor: Int {
+      if scores.ends_reach(first, floor) and scores.ends_reach(second, floor) {
+        scores.ends_reach(both, floor)
+      }
+    }
+  }
+
   match kind {
     :touching => if first.end == second.start { first.through(second) } else { none }
     :reachable => @join_by_sliding(scores, first, second)

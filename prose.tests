@@ -1,3 +1,4 @@
+import random
 import ./readable
 import ./tests/marks
 
@@ -137,6 +138,39 @@ test "a join is made if it leaves the worst end no worse" {
   expect tidied_with_growth("I met <Ann Lee and >Ann<'s son>.")
     == ("I met Ann< Lee and Ann's son>.", 0)
   expect tidied("We ate. We l<augh>e<d. We le>ft.") == "We ate. <We laughed. >We left."
+}
+
+test "whole words that are added or removed are never cut, unless a match is swallowed" (
+  seed: u64,
+) {
+  // Each of these starts or ends like another, so a change can often slide into one.
+  words: List<Str> = ["red", "tired", "redo", "e", "e\u{301}"]
+  var rng = random.new(seed)
+  (open, close) = each(("<", ">"), ("[", "]"))
+  for _ in 0..10 {
+    var marked = ""
+    for _ in 0..rng.below(12) {
+      for token in [words[rng.below(words.size)], " "] {
+        marked.add(if rng.below(3) == 0 { "{token}" } else { "{open}{token}{close}" })
+      }
+    }
+
+    example = marks.parse(marked)
+    tidied = readable.tidy(example.before, example.after, example.script, by_char, swallow_up_to: 0)
+    for change in tidied.script {
+      for at in [change.start, change.end] {
+        expect if open == "<" {
+          is_between_words(example.after, at.after)
+        } else {
+          is_between_words(example.before, at.before)
+        }
+      }
+    }
+  }
+}
+
+fn is_between_words(chars: [Char], at: Size) -> Bool {
+  at == 0 or chars[at - 1] == ' ' or chars[at] == ' '
 }
 
 // A flag with a region's name hidden after it, in tag characters.

@@ -111,6 +111,17 @@ spec fn Sequences.may_move<T: Equal>(self, scores: Scores, change: Change, shift
   @can_slide(change, shift) and not scores.spares(change)
 }
 
+// Whether both ends of what a change removes, and both ends of what it adds, score at least
+// `floor`.
+spec fn Scores.ends_reach(self, change: Change, floor: Int) -> Bool {
+  side_reaches(@before, change.start.before, change.end.before, floor)
+    and side_reaches(@after, change.start.after, change.end.after, floor)
+}
+
+spec fn side_reaches(scores: [Score], start: Int, end: Int, floor: Int) -> Bool {
+  if 0 <= start < end < scores.size { scores[start] >= floor and scores[end] >= floor }
+}
+
 // Whether the match between two neighbors has an awkward end, has at most `limit` items, and is no
 // longer than the longer side of each of them, and neither of them is spared.
 spec fn Scores.may_swallow(self, first: Change, second: Change, limit: Int) -> Bool {

@@ -70,3 +70,32 @@ test "the rules hold for long scripts and any scores" (seed: u64) {
   case = cases.draw(edit rng)
   case.expect_rules(cases.draw_values(edit rng), rng.below(5))
 }
+
+// Where the changes of a script start and end, in either sequence.
+fn cuts(script: [Change]) -> List<Size> {
+  var found = List<Size>()
+  for change in script {
+    Change { start, end } = change
+    if start.before != end.before { found.extend([start.before, end.before]) }
+    if start.after != end.after { found.extend([start.after, end.after]) }
+  }
+
+  found
+}
+
+// Every boundary that the given script doesn't cut is a bad one, but for a few. So no slide can
+// gain by moving an end to a bad one, and with nothing swallowed, only a join could put one there.
+test "a script that cuts only at good boundaries still does so once it's joined" (seed: u64) {
+  var rng = random.new(seed)
+  case = cases.draw(edit rng)
+  good = cuts(case.script) + List.filled_by(rng.below(20), _ => Size(rng.below(150)))
+
+  tidied = readable.tidy(
+    case.before,
+    case.after,
+    case.script,
+    (_, at) => if good.has(at) { 0 } else { -1 },
+    swallow_up_to: 0,
+  )
+  for at in cuts(tidied.script) { expect good.has(at) }
+}
