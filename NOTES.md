@@ -3,7 +3,6 @@
 ## Open questions
 - Should tidying also shorten a wasteful script? The spec only speaks of a script becoming longer, so it doesn't. If the source replaces "cat" with "car" whole, or even "cat" with "cat", that stays one change.
 - Should neighbors join whenever they can? The spec says that the score guides it, so an insertion or a removal with natural boundaries at both ends isn't moved to join one. Otherwise a new function would lose its closing brace to an edit just above it.
-- Should a join be refused if it cuts a word? Today only natural ends stop one, and a word's ends aren't natural, so `Put it [+inside or +]in[+,+]` becomes `Put it in[+side or in,+]`. The alternative is to compare the scores before and after, which would leave some scattered insertions ungathered.
 - Should a change be split, or widened, to reach natural boundaries? Today it's neither. A new paragraph that its source left touching an edit still starts midway, as in `The [-cat-][+sun set.¶The dog+] sat`, and `c[-a-][+u+]t` stays inside its word. The same goes for a source that cuts a character, as in `🇺[-🇸-][+🇦+]`. Widening would make more scripts longer.
 - Are the two slow cases in README.md acceptable? Curing the first would probably change which tidy script comes out. The second needs a record of how far each change can slide.
 - How many conventions should the ready-made scores know? They don't know closing lines such as `end if` and `endif`, so a new block may be shown starting with the old one's. Nor does a lone CR start a line of prose. A caller can pass a score of their own.
@@ -17,11 +16,13 @@
 6. Tidying always finishes, whatever the score.
 7. Only the neighbors and matches that README.md describes are joined or swallowed, and a tidied script has none of them left.
 8. `from_edits` and `from_diff` keep each change where its source put it. The pieces of a script spell out both sequences, with what a change removes before what it adds.
+9. A join never gives a change an end that scores less than the worst end of the two that it joined.
 
 ## Other rules
 - A change that removes and adds nothing is accepted, and dropped.
 - A replacement slides only as far as both what it removes and what it adds repeat.
-- If either of two neighbors could slide to join the other, the earlier one moves.
+- Of two neighbors, the earlier one moves to join the other if it may. If not, the later one does, if it may.
+- Only a join is refused for its worst end. A slide goes by the total, even if it leaves the change touching a neighbor, and a match that a refused join leaves may still be swallowed.
 - A change that comes just after one that slid waits for the next pass, by when the two may have been joined.
 - Changes that touch are always joined, even whole blocks, and a change is never split.
 - The items before the first change and after the last are never swallowed.

@@ -48,8 +48,8 @@ All but `from_diff` fail with an `InvalidScript`, which says where, if the scrip
 
 ## What tidying does
 Each of these is a pass over the whole script, from its start. Tidying runs the first one that changes anything, and repeats that until none does.
-1. **Slide.** A change moves along repeated items to its best position between its neighbors. A position's score is the total for both ends of what's removed and both ends of what's added. Of positions that tie, the last wins. Changes that touch become one.
-2. **Join.** A change that can slide all the way to a neighbor joins it.
+1. **Slide.** A change moves along repeated items to its best position between its neighbors. A change's *ends* are both ends of what it removes and both ends of what it adds, and a side with no items has none. A position's score is their total. Of positions that tie, the last wins. Changes that touch become one.
+2. **Join.** A change that can slide all the way to a neighbor joins it, unless the joined change would have an end that scores less than the worst end of the two. So `Pay [+1500 or +]150[+,+] now.` stays as it is.
 3. **Swallow.** A match becomes part of the changes around it if it has an awkward end, has at most `swallow_up_to` items, and is no longer than the longer side of each of them. Each swallowed item adds 2 to the growth.
 
 The last two spare an insertion or a removal whose ends are both natural, such as a new sentence or function. It isn't moved to join a neighbor, though a neighbor may slide to it, and no match beside it is swallowed.
@@ -81,7 +81,7 @@ The proofs are for sequences of Int, with any scores. The code does nothing with
 - No change could slide, between its neighbors, to a position that scores better, or to a later one that scores the same.
 - No join or swallow is left to do.
 - A script of which all that is already true comes back as it is. So tidying again, with the same score and limit, changes nothing.
-- The function that joins two neighbors, or swallows their match, does so exactly when "What tidying does" says.
+- The function that joins two neighbors, or swallows their match, does so exactly when "What tidying does" says. A join that it makes never has an end that scores less than the worst end of the two.
 - The growth is exact and never negative. The number of changes never rises, and the growth is at most twice `swallow_up_to` for each one by which it falls. It's 0 if every boundary is natural.
 - It finishes and doesn't panic, as long as the same is true of the score. That's proved of the ready-made scores.
 

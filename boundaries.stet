@@ -32,6 +32,19 @@ fn span_score(scores: [Score], start: Int, end: Int) -> Int {
   if start == end { 0 } else { Int(scores[start]) + scores[end] }
 }
 
+// The lowest score among the ends of what a change removes and of what it adds.
+fn Scores.worst_end(self, change: Change) -> Score {
+  min(
+    span_worst_end(@before, change.start.before, change.end.before),
+    span_worst_end(@after, change.start.after, change.end.after),
+  )
+}
+
+// An empty span has no ends, so it's never the worst.
+fn span_worst_end(scores: [Score], start: Size, end: Size) -> Score {
+  if start == end { i32.max_value() } else { min(scores[start], scores[end]) }
+}
+
 // Whether a change only adds or only removes, and does so between natural boundaries, as a new
 // paragraph does. It reads well as it is, so it isn't spoiled for the sake of having fewer changes.
 fn Scores.is_whole_block(self, change: Change) -> Bool {

@@ -4,7 +4,7 @@ part of readable
 
 // Which neighbors a pass merges.
 // - `:touching` have nothing between them.
-// - `:reachable` would touch if one of them slid.
+// - `:reachable` would touch if one of them slid, and would then have no worse an end.
 // - `:around_stray` are separated by a coincidental match, of at most that many items.
 type Neighbors = touching | reachable | around_stray(Size)
 
@@ -139,19 +139,35 @@ fn Sequences.join_by_sliding<T: Equal>(
   claim (result is not none) == @may_join(scores, first, second)
   claim if result is some(both) { @fits(both, first.start, second.end) }
 
-  // If either could move, it's the second that stays.
-  claim if @may_move(scores, first, kept_between(first, second)) {
-    result is some(both) and both.end == second.end
+  // If either may move, it's the second that stays.
+  claim if result is some(both) {
+    if @may_move_first(scores, first, second) {
+      both.end == second.end
+    } else {
+      both.start == first.start
+    }
   }
 
   gap = second.start.before - first.end.before
-  if not scores.is_whole_block(first) and @room_ahead(first, second.start) == gap {
-    first.moved(gap).through(second)
-  } else if not scores.is_whole_block(second) and @room_behind(second, first.end) == gap {
-    first.through(second.moved(-gap))
-  } else {
-    none
+  worst = min(scores.worst_end(first), scores.worst_end(second))
+
+  // The scores are asked before the room is measured, since a refused join would otherwise cross a
+  // long match each time that it's tried.
+  ahead = first.moved(gap).through(second)
+  if not scores.is_whole_block(first)
+      and scores.worst_end(ahead) >= worst
+      and @room_ahead(first, second.start) == gap {
+    return ahead
   }
+
+  behind = first.through(second.moved(-gap))
+  if not scores.is_whole_block(second)
+      and scores.worst_end(behind) >= worst
+      and @room_behind(second, first.end) == gap {
+    return behind
+  }
+
+  none
 }
 
 fn Change.through(self, last: Change) -> Change { Change { start: @start, end: last.end } }

@@ -101,14 +101,65 @@ spec fn side_score(scores: [Score], start: Int, end: Int) -> Int {
   if 0 <= start < end < scores.size { Int(scores[start]) + scores[end] } else { 0 }
 }
 
-// Whether one of two neighbors can slide all the way to the other, and isn't spared.
+// Whether one of two neighbors can slide all the way to the other, isn't spared, and would leave
+// the joined change with no end that's worse than the worst of theirs.
 spec fn Sequences.may_join<T: Equal>(self, scores: Scores, first: Change, second: Change) -> Bool {
-  @may_move(scores, first, kept_between(first, second))
-    or @may_move(scores, second, -kept_between(first, second))
+  @may_move_first(scores, first, second) or @may_move_second(scores, first, second)
+}
+
+spec fn Sequences.may_move_first<T: Equal>(
+  self,
+  scores: Scores,
+  first: Change,
+  second: Change,
+) -> Bool {
+  kept = kept_between(first, second)
+  @may_move(scores, first, kept) and scores.joins_no_worse(first, kept, second, 0)
+}
+
+spec fn Sequences.may_move_second<T: Equal>(
+  self,
+  scores: Scores,
+  first: Change,
+  second: Change,
+) -> Bool {
+  kept = kept_between(first, second)
+  @may_move(scores, second, -kept) and scores.joins_no_worse(first, 0, second, -kept)
 }
 
 spec fn Sequences.may_move<T: Equal>(self, scores: Scores, change: Change, shift: Int) -> Bool {
   @can_slide(change, shift) and not scores.spares(change)
+}
+
+// Whether the change that spans two others, once each is moved by its shift, has no end that scores
+// less than the lowest that they had.
+spec fn Scores.joins_no_worse(
+  self,
+  first: Change,
+  first_shift: Int,
+  second: Change,
+  second_shift: Int,
+) -> Bool {
+  floor = min(@lowest_end(first), @lowest_end(second))
+  side_reaches(@before, first.start.before + first_shift, second.end.before + second_shift, floor)
+    and side_reaches(
+      @after,
+      first.start.after + first_shift,
+      second.end.after + second_shift,
+      floor,
+    )
+}
+
+spec fn Scores.lowest_end(self, change: Change) -> Int {
+  min(
+    side_lowest(@before, change.start.before, change.end.before),
+    side_lowest(@after, change.start.after, change.end.after),
+  )
+}
+
+// A side with no items has no ends, so it gives the highest score that there is.
+spec fn side_lowest(scores: [Score], start: Int, end: Int) -> Int {
+  if 0 <= start < end < scores.size { min(scores[start], scores[end]) } else { (1 << 31) - 1 }
 }
 
 // Whether both ends of what a change removes, and both ends of what it adds, score at least

@@ -57,9 +57,26 @@ fn Model.slid(self, script: [Change]) -> List<Change> {
 
 fn Model.joined(self, first: Change, second: Change) -> Change? {
   kept = second.start.before - first.end.before
-  if @may_move(first, kept) { return span(shifted(first, kept), second) }
-  if @may_move(second, -kept) { return span(first, shifted(second, -kept)) }
-  none
+  var options = List<Change>()
+  if @may_move(first, kept) { options.push(span(shifted(first, kept), second)) }
+  if @may_move(second, -kept) { options.push(span(first, shifted(second, -kept))) }
+
+  had = @end_scores(first) + @end_scores(second)
+  options.first_where(both => @end_scores(both).all(end => had.any(other => other <= end)))
+}
+
+fn Model.end_scores(self, change: Change) -> List<Score> {
+  (removed, added) = sizes(change)
+  var scores = List<Score>()
+  for at in [change.start, change.end] {
+    if removed > 0 {
+      scores.push(arbitrary_score(@case.before, at.before, @values))
+    }
+
+    if added > 0 { scores.push(arbitrary_score(@case.after, at.after, @values)) }
+  }
+
+  scores
 }
 
 fn Model.may_move(self, change: Change, shift: Int) -> Bool {

@@ -57,6 +57,17 @@ test "a change with no natural position slides to join a neighbor" {
   expect tidied("x [abz]ab<y>w") == "x ab[zab]<y>w"
 }
 
+test "the later neighbor moves if moving the earlier one would make a worse end" {
+  example = marks.parse("x<aB>a<ca>y")
+  result = readable.tidy(
+    example.before,
+    example.after,
+    example.script,
+    (chars, at) => if chars.get(at) is some('B') { -1 } else { 0 },
+  )
+  expect example.marked(result.script) == "x<aBac>ay"
+}
+
 test "an insertion that was scattered among matching letters is gathered" {
   expect tidied("<s>c<r>a<p i>t<, cat>") == "<scrap it, >cat"
 }
