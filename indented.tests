@@ -133,6 +133,15 @@ fn tidied_marks(rows: [Str]) -> Text {
   marks + " ".repeat(before.size - done)
 }
 
+// Tidies a script that adds `count` of the lines, from `start` on.
+fn tidied_addition(lines: [Text], start: Size, count: Size) -> Text {
+  rows = List.filled_by(
+    lines.size,
+    i => "{if start <= i < start + count { "+" } else { " " }}{lines[i]}",
+  )
+  tidied_marks(rows.map(row => row[..]))
+}
+
 test "a new function gets its own closing brace" {
   expect tidied_marks([" f \{", "   1", "+}", "+", "+g \{", "+  2", " }"]) == "   ++++"
 }
@@ -165,13 +174,31 @@ test "a new block is shown whole, however its last line goes on, and wherever it
   )
   margin = each("", "\t")
   lines = ["a", "  1", "{closer}{rest}", "b", "  1", "{closer}{rest}", "c"]
+  expect tidied_addition(lines.map(line => "{margin}{line}"), start: each(1..=3), count: 3)
+    == "   +++ "
+}
 
-  start = each(1..=3)
-  rows = List.filled_by(
-    lines.size,
-    i => "{if start <= i < start + 3 { "+" } else { " " }}{margin}{lines[i]}",
+test "a new block gets its own end if, however that's spelled" {
+  closer = each(
+    "end if",
+    "endif",
+    "END IF;",
+    "End Sub",
+    "endfunction",
+    "end loop outer;",
+    "endif()",
+    "END;",
+    "#endif // DEBUG",
   )
-  expect tidied_marks(rows.map(row => row[..])) == "   +++ "
+  lines: List<Text> = ["start", "if a then", "  x", closer, "if b then", "  y", closer, "stop"]
+  expect tidied_addition(lines, start: each(4, 3), count: 3) == "    +++ "
+}
+
+test "a line that only starts like end if scores as any other statement does" {
+  line = each("endpoint = 5", "endif_count += 1", "end format", "End of story", "END = 5")
+  at = each(0..=4)
+  expect by_line(["if a then", "  x", line, "stop"], at)
+    == by_line(["if a then", "  x", "y = 1", "stop"], at)
 }
 
 test "a new first method gets its own decorator" {
