@@ -1,3 +1,4 @@
+import random
 import ./readable { Change, Position, Score }
 
 test boundary {
@@ -192,6 +193,61 @@ test "a new block gets its own end if, however that's spelled" {
   )
   lines: List<Text> = ["start", "if a then", "  x", closer, "if b then", "  y", closer, "stop"]
   expect tidied_addition(lines, start: each(4, 3), count: 3) == "    +++ "
+}
+
+const kinds_of_block = "if for foreach while do loop case select function sub module"
+
+fn in_any_case(text: Str, edit rng: random.Rng) -> Text {
+  text.char_list().map(c => if rng.below(2) == 0 { "{c}" } else { "{c}".upper_ascii() }).join("")
+}
+
+fn expect_shown_whole(closer: Str) {
+  for margin in ["", "\t"] {
+    lines = ["a", "  1", closer, "b", "  1", closer, "c"].map(line => "{margin}{line}")
+    for start in 1..=3 { expect tidied_addition(lines, start, count: 3) == "   +++ " }
+  }
+}
+
+test "a new block is shown whole, whichever kind of end it has, in any letter case" (seed: u64) {
+  var rng = random.new(seed)
+  for rest in ["", "\r\n", ";", " ;", ")", "()", " outer;", " = 5", " // note", "-1", "…"] {
+    expect_shown_whole("#endif{rest}")
+    for kind in kinds_of_block.words() {
+      gap = ["", " ", "   ", "\t"][rng.below(4)]
+      expect_shown_whole(in_any_case("end{gap}{kind}", edit rng) + rest)
+    }
+  }
+
+  for rest in ["", "\r\n", ";", ")", ",", "  # note", " -- note", " > out"] {
+    expect_shown_whole(in_any_case("end", edit rng) + rest)
+  }
+}
+
+test "a longer word than end if, or than any other such end, closes nothing" {
+  rest = each("x", "S", "2", "_", "_count = 1", "é", "名", "٣")
+  expect boundary("a()", "#endif{rest}") == :between_siblings
+  for kind in kinds_of_block.words() {
+    for start in ["end", "END "] {
+      expect boundary("a()", "{start}{kind}{rest}") == :between_siblings
+    }
+  }
+}
+
+test "other conventions for closing a block aren't known" {
+  line = each(
+    "FI",
+    "Done",
+    "ELSE",
+    "#ENDIF",
+    "# endif",
+    "#end",
+    "end_if",
+    "end try",
+    "endswitch",
+    "x end if",
+    "ené",
+  )
+  expect boundary("a()", line) == :between_siblings
 }
 
 test "a line that only starts like end if scores as any other statement does" {
