@@ -5,7 +5,6 @@
 - Should neighbors join whenever they can? The spec says that the score guides it, so an insertion or a removal with natural boundaries at both ends isn't moved to join one. Otherwise a new function would lose its closing brace to an edit just above it.
 - Should a change be split, or widened, to reach natural boundaries? Today it's neither. A new paragraph that its source left touching an edit still starts midway, as in `The [-cat-][+sun set.¶The dog+] sat`, and `c[-a-][+u+]t` stays inside its word. The same goes for a source that cuts a character, as in `🇺[-🇸-][+🇦+]`. Widening would make more scripts longer.
 - Are the two slow cases in README.md acceptable? Curing the first would probably change which tidy script comes out. The second needs a record of how far each change can slide.
-- How many conventions should the ready-made scores know? They don't know closing lines such as `end if` and `endif`, so a new block may be shown starting with the old one's. Nor does a lone CR start a line of prose. A caller can pass a score of their own.
 
 ## Rules that must always hold
 1. The tidied script still turns the first sequence into exactly the second.
@@ -31,3 +30,6 @@
 - The ready-made scores look at most 16 Chars, tokens or lines from a boundary. So `by_char` may cut the ninth or a later flag of an unbroken row, which comparing by graphemes avoids.
 - A tab indents to the next multiple of 8 columns.
 - In indented text, a line closes a block if it starts with a closing bracket or tag, or with `end`, `fi`, `done`, `esac`, `else`, `elif`, `except` or `finally` as a keyword. A closing bracket, a comma, a semicolon, a `#` or `--` comment, or a shell's redirection may follow the word.
+- That `end` may be in any letter case, but the other closing words may not.
+- A line also closes a block if it starts with `end` and then, as a whole word, one of `if`, `for`, `foreach`, `while`, `do`, `loop`, `case`, `select`, `function`, `sub` or `module`. Both may be in any letter case, with or without spaces or tabs between, and anything may follow. So does a line that starts with `#endif`, in lower case, as a whole word.
+- Such a word is whole if no underscore, and no letter or digit of any script, comes straight after it.

@@ -63,7 +63,9 @@ A score is a function `(items, at) -> i32` that rates the boundary before `items
 | `prose.by_token` | `Str`: words, graphemes or lines, along with their spaces and line endings | The same |
 | `indented.by_line` | `Str`: lines | Blank lines, the ends of blocks, and shallow indentation |
 
-The ready-made ones are rules of thumb, so "Dr. " counts as the end of a sentence. For one of your own, pass a closure. This one favors changes that start just after a 0: `(items, at) => if at == 0 or items[at - 1] == 0 { 1 } else { 0 }`.
+The ready-made ones are rules of thumb, so "Dr. " counts as the end of a sentence. `by_line` knows closing brackets and tags, and closing lines such as `end`, `fi`, `End If`, `endfunction` and `#endif`, which NOTES.md lists in full. Other conventions aren't known, such as `end try` in code, or a lone CR as a line ending in prose.
+
+You can pass a score of your own, as a closure. This one favors changes that start just after a 0: `(items, at) => if at == 0 or items[at - 1] == 0 { 1 } else { 0 }`.
 
 ## Speed
 Every boundary is scored once, and kept in four bytes. Two texts with 8 million characters between them and 200,000 changes take about 0.5 s, since a pass only looks again where something has changed. Scoring as much text that isn't ASCII takes about 2 s.

@@ -3,6 +3,7 @@
 
 pub module
 
+import unicode
 import ./readable { Score }
 
 // How the nearest lines of text above and below a boundary relate.
@@ -75,8 +76,11 @@ fn indentation(line: Str) -> Int {
 
 const closing_prefixes: List<Text> = ["}", ")", "]", "</", "else ", "elif ", "except "]
 
-const closing_words: List<Text> = [
-  "end", "fi", "done", "esac", "else", "else:", "except:", "finally:",
+const closing_words: List<Text> = ["fi", "done", "esac", "else", "else:", "except:", "finally:"]
+
+// What `end` may name, as in `end if` or `endif`.
+const block_kinds: List<Text> = [
+  "if", "for", "foreach", "while", "do", "loop", "case", "select", "function", "sub", "module",
 ]
 
 // What may follow a closing word: punctuation, a comment or a shell's redirection. Before anything
@@ -88,9 +92,27 @@ fn is_closer(line: Str) -> Bool {
   text = line.trim()
   closing_prefixes.any(prefix => text.starts_with(prefix))
     or closing_words.any(word => text.strip_prefix(word) is some(rest) and is_trailer(rest))
+    or (after_prefix_no_case(text, "end") is some(rest) and (is_trailer(rest) or names_block(rest)))
+    or (text.strip_prefix("#endif") is some(rest) and not continues_word(rest))
 }
 
 fn is_trailer(rest: Str) -> Bool {
   text = rest.trim_start()
   text.is_empty() or trailers.any(trailer => text.starts_with(trailer))
+}
+
+fn names_block(after_end: Str) -> Bool {
+  text = after_end.trim_start()
+  block_kinds.any(
+    kind => after_prefix_no_case(text, kind) is some(rest) and not continues_word(rest)
+  )
+}
+
+fn continues_word(rest: Str) -> Bool {
+  rest.first_chars(1).chars.any(c => c == '_' or unicode.is_letter(c) or unicode.is_digit(c))
+}
+
+fn after_prefix_no_case(text: Str, prefix: Str) -> Str? {
+  start = text.first_bytes(prefix.size)
+  if start.equals_no_case_ascii(prefix) { text[start.size..] } else { none }
 }
