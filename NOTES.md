@@ -1,10 +1,7 @@
 # Notes
 
 ## Open questions
-- Should tidying also shorten a wasteful script? The spec only speaks of a script becoming longer, so it doesn't. If the source replaces "cat" with "car" whole, or even "cat" with "cat", that stays one change.
-- Should neighbors join whenever they can? The spec says that the score guides it, so an insertion or a removal with natural boundaries at both ends isn't moved to join one. Otherwise a new function would lose its closing brace to an edit just above it.
-- Should a change be split, or widened, to reach natural boundaries? Today it's neither. A new paragraph that its source left touching an edit still starts midway, as in `The [-cat-][+sun set.¶The dog+] sat`, and `c[-a-][+u+]t` stays inside its word. The same goes for a source that cuts a character, as in `🇺[-🇸-][+🇦+]`. Widening would make more scripts longer.
-- Are the two slow cases in README.md acceptable? Curing the first would probably change which tidy script comes out. The second needs a record of how far each change can slide.
+None.
 
 ## Rules that must always hold
 1. The tidied script still turns the first sequence into exactly the second.
@@ -23,7 +20,9 @@
 - Of two neighbors, the earlier one moves to join the other if it may. If not, the later one does, if it may.
 - Only a join is refused for its worst end. A slide goes by the total, even if it leaves the change touching a neighbor, and a match that a refused join leaves may still be swallowed.
 - A change that comes just after one that slid waits for the next pass, by when the two may have been joined.
-- Changes that touch are always joined, even whole blocks, and a change is never split.
+- A whole block isn't moved to join a neighbor, but changes that touch are always joined, even whole blocks.
+- A wasteful script isn't shortened. If the source replaces "cat" with "car" whole, or even "cat" with "cat", that stays one change.
+- A change is never split, or widened to reach a better boundary. So a new paragraph that its source left touching an edit still starts midway, as in `The [-cat-][+sun set.¶The dog+] sat`, and `c[-a-][+u+]t` stays inside its word. The same goes for a source that cuts a character, as in `🇺[-🇸-][+🇦+]`.
 - The items before the first change and after the last are never swallowed.
 - In prose, an insertion or a removal with an end inside a word scores less than one with both ends between words, however good its other end. The same goes for an end inside a character, against two inside words.
 - A character is what Unicode calls a grapheme, such as a letter with its accents, or a flag.

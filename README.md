@@ -54,6 +54,8 @@ Each of these is a pass over the whole script, from its start. Tidying runs the 
 
 The last two spare an insertion or a removal whose ends are both natural, such as a new sentence or function. It isn't moved to join a neighbor, though a neighbor may slide to it, and no match beside it is swallowed.
 
+Tidying doesn't shorten a wasteful script, split a change, or widen one to reach a better boundary.
+
 ## Scores
 A score is a function `(items, at) -> i32` that rates the boundary before `items[at]`, for `at` from 0 to `items.size`. Higher is better. A boundary above 0 is *natural*, and any other is *awkward*.
 
@@ -70,7 +72,7 @@ You can pass a score of your own, as a closure. This one favors changes that sta
 ## Speed
 Every boundary is scored once, and kept in four bytes. Two texts with 8 million characters between them and 200,000 changes take about 0.5 s, since a pass only looks again where something has changed. Scoring as much text that isn't ASCII takes about 2 s.
 
-A long run of repeated items can still take quadratic time, because a change tries all of the run each time that it or a neighbor changes. That's been seen in two cases:
+A long run of repeated items can still take quadratic time, because a change tries all of the run each time that it or a neighbor changes. That's an accepted limit, and has been seen in two cases:
 - Many changes are in one run, and the score varies along it. A thousand changes among 500,000 equal items take about 5 s.
 - One change is in the run, and its neighbor takes in thousands of others, one at a time. With a run of 128,000 items and 32,000 such changes, that takes about 40 s.
 
