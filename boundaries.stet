@@ -7,10 +7,15 @@ part of readable
 pub type Score = i32
 
 // The score of every boundary of each sequence, including its two ends. Asking for each just once
-// means that a change can't be sent back and forth by a function whose answers vary.
-data Scores { before: List<Score>, after: List<Score> }
+// means that a change can't be sent back and forth by a function whose answers vary. `cuts`
+// outranks the scores, since a boundary that may not be cut is worse than any that may.
+data Scores { before: List<Score>, after: List<Score>, cuts: Cuts }
 
-fn Sequences.scores(self, score: fn([T], Size) -> Score) -> Scores {
+fn Sequences.scores(
+  self,
+  score: fn([T], Size) -> Score,
+  cut_rule: fn([T], Size) -> Bool,
+) -> Scores {
   claim @is_covered_by(result)
   claim every at, each in result.before { each == score(@before, at) }
   claim every at, each in result.after { each == score(@after, at) }
@@ -18,7 +23,14 @@ fn Sequences.scores(self, score: fn([T], Size) -> Score) -> Scores {
   Scores {
     before: List.filled_by(@before.size + 1, at => score(@before, at)),
     after: List.filled_by(@after.size + 1, at => score(@after, at)),
+    cuts: Cuts { before: allowed_cuts(@before, cut_rule), after: allowed_cuts(@after, cut_rule) },
   }
+}
+
+// How good a change would be if it were moved by `shift` items. Being clean counts for more than
+// any score.
+fn Scores.rank(self, change: Change, shift: Int) -> (Bool, Int) {
+  (@cuts.is_clean(change.moved(shift)), @of_change(change, shift))
 }
 
 // What a change would score if it were moved by `shift` items: the total for both ends of what it
@@ -60,5 +72,8 @@ fn is_natural_span(scores: [Score], start: Size, end: Size) -> Bool {
 }
 
 spec fn Sequences.is_covered_by(self, scores: Scores) -> Bool {
-  scores.before.size == @before.size + 1 and scores.after.size == @after.size + 1
+  scores.before.size == @before.size + 1
+    and scores.after.size == @after.size + 1
+    and scores.cuts.before.size == @before.size + 1
+    and scores.cuts.after.size == @after.size + 1
 }

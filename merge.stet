@@ -4,7 +4,8 @@ part of readable
 
 // Which neighbors a pass merges.
 // - `:touching` have nothing between them.
-// - `:reachable` would touch if one of them slid, and would then have no worse an end.
+// - `:reachable` would touch if one of them slid, and would then have no worse an end, and be clean
+//   if both were.
 // - `:around_stray` are separated by a coincidental match, of at most that many items.
 type Neighbors = touching | reachable | around_stray(Size)
 
@@ -150,12 +151,14 @@ fn Sequences.join_by_sliding<T: Equal>(
 
   gap = second.start.before - first.end.before
   worst = min(scores.worst_end(first), scores.worst_end(second))
+  were_clean = scores.cuts.is_clean(first) and scores.cuts.is_clean(second)
 
   // The scores are asked before the room is measured, since a refused join would otherwise cross a
   // long match each time that it's tried.
   ahead = first.moved(gap).through(second)
   if not scores.is_whole_block(first)
       and scores.worst_end(ahead) >= worst
+      and (scores.cuts.is_clean(ahead) or not were_clean)
       and @room_ahead(first, second.start) == gap {
     return ahead
   }
@@ -163,6 +166,7 @@ fn Sequences.join_by_sliding<T: Equal>(
   behind = first.through(second.moved(-gap))
   if not scores.is_whole_block(second)
       and scores.worst_end(behind) >= worst
+      and (scores.cuts.is_clean(behind) or not were_clean)
       and @room_behind(second, first.end) == gap {
     return behind
   }

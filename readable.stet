@@ -9,6 +9,7 @@ pub module
 
 part script
 part boundaries
+part cuts
 part draft
 part due
 part slide
@@ -29,23 +30,27 @@ pub data Tidied { script: List<Change>, growth: Int }
 //
 // `score(items, at)` rates the boundary just before `items[at]`. It's called once for each boundary
 // of each sequence, from 0 to `items.size`. `swallow_up_to` is the number of items in the longest
-// match that may be swallowed, so with 0 the script never grows.
+// match that may be swallowed, so with 0 nothing is.
+//
+// `cut_rule(items, at)` says whether a change may start or finish just before `items[at]`. It's
+// called once for each boundary between two items, since the ends of a sequence may always be cut.
 pub fn tidy<T: Equal>(
   before: [T],
   after: [T],
   script: [Change],
   score: fn([T], Size) -> Score,
   swallow_up_to: Size = 3,
+  cut_rule: fn([T], Size) -> Bool = anywhere,
 ) -> Tidied fails InvalidScript {
   spec given = Sequences { before, after }
 
   claim succeeds == given.is_correct(script)
   claim if succeeds { given.is_correct(result.script) }
   claim if succeeds {
-    given.is_tidy(given.scores(score), result.script, swallow_up_to)
+    given.is_tidy(given.scores(score, cut_rule), result.script, swallow_up_to)
   }
 
-  claim if succeeds and given.is_tidy(given.scores(score), script, swallow_up_to) {
+  claim if succeeds and given.is_tidy(given.scores(score, cut_rule), script, swallow_up_to) {
     result.script == script
   }
 
@@ -59,14 +64,14 @@ pub fn tidy<T: Equal>(
       and 0 <= result.growth <= 2 * swallow_up_to * (script.size - result.script.size)
   }
 
-  claim if succeeds and given.scores(score).are_all_natural() { result.growth == 0 }
+  claim if succeeds and given.scores(score, cut_rule).are_all_natural() { result.growth == 0 }
 
   claim terminates
 
   sequences = Sequences { before, after }
   sequences.validate(script)
 
-  tidied = sequences.settle(sequences.scores(score), script, swallow_up_to)
+  tidied = sequences.settle(sequences.scores(score, cut_rule), script, swallow_up_to)
   Tidied { script: tidied, growth: sequences.length(tidied) - sequences.length(script) }
 }
 

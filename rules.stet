@@ -84,8 +84,30 @@ spec fn leaves_same_items<T: Equal>(items: [T], start: Int, end: Int, shift: Int
     and items[..start] + items[end..] == items[..start + shift] + items[end + shift..]
 }
 
-// Whether moving a change by `chosen` scores more than by `other`, or ties and is no earlier.
+// Whether moving a change by `chosen` is at least as good as by `other`. If just one of the two
+// positions is clean, it's that one that's better.
 spec fn Scores.prefers(self, change: Change, chosen: Int, other: Int) -> Bool {
+  if @cuts.is_clean_at(change, chosen) == @cuts.is_clean_at(change, other) {
+    @outscores(change, chosen, other)
+  } else {
+    @cuts.is_clean_at(change, chosen)
+  }
+}
+
+// Whether a change that's moved by `shift` items may cut both sequences where it starts and where
+// it finishes.
+spec fn Cuts.is_clean_at(self, change: Change, shift: Int) -> Bool {
+  @allow_at(change.start, shift) and @allow_at(change.end, shift)
+}
+
+spec fn Cuts.allow_at(self, at: Position, shift: Int) -> Bool {
+  is_allowed(@before, at.before + shift) and is_allowed(@after, at.after + shift)
+}
+
+spec fn is_allowed(cuts: [Bool], at: Int) -> Bool { 0 <= at < cuts.size and cuts[at] }
+
+// Whether moving a change by `chosen` scores more than by `other`, or ties and is no earlier.
+spec fn Scores.outscores(self, change: Change, chosen: Int, other: Int) -> Bool {
   @total_at(change, chosen) > @total_at(change, other)
     or (@total_at(change, chosen) == @total_at(change, other) and chosen >= other)
 }
@@ -102,7 +124,7 @@ spec fn side_score(scores: [Score], start: Int, end: Int) -> Int {
 }
 
 // Whether one of two neighbors can slide all the way to the other, isn't spared, and would leave
-// the joined change with no end that's worse than the worst of theirs.
+// the joined change with no end that's worse than the worst of theirs, and clean if both were.
 spec fn Sequences.may_join<T: Equal>(self, scores: Scores, first: Change, second: Change) -> Bool {
   @may_move_first(scores, first, second) or @may_move_second(scores, first, second)
 }
@@ -114,7 +136,9 @@ spec fn Sequences.may_move_first<T: Equal>(
   second: Change,
 ) -> Bool {
   kept = kept_between(first, second)
-  @may_move(scores, first, kept) and scores.joins_no_worse(first, kept, second, 0)
+  @may_move(scores, first, kept)
+    and scores.joins_no_worse(first, kept, second, 0)
+    and scores.cuts.joins_cleanly(first, kept, second, 0)
 }
 
 spec fn Sequences.may_move_second<T: Equal>(
@@ -124,7 +148,9 @@ spec fn Sequences.may_move_second<T: Equal>(
   second: Change,
 ) -> Bool {
   kept = kept_between(first, second)
-  @may_move(scores, second, -kept) and scores.joins_no_worse(first, 0, second, -kept)
+  @may_move(scores, second, -kept)
+    and scores.joins_no_worse(first, 0, second, -kept)
+    and scores.cuts.joins_cleanly(first, 0, second, -kept)
 }
 
 spec fn Sequences.may_move<T: Equal>(self, scores: Scores, change: Change, shift: Int) -> Bool {
@@ -148,6 +174,19 @@ spec fn Scores.joins_no_worse(
       second.end.after + second_shift,
       floor,
     )
+}
+
+// Whether the change that spans two others, once each is moved by its shift, is clean if both were.
+spec fn Cuts.joins_cleanly(
+  self,
+  first: Change,
+  first_shift: Int,
+  second: Change,
+  second_shift: Int,
+) -> Bool {
+  if @is_clean_at(first, 0) and @is_clean_at(second, 0) {
+    @allow_at(first.start, first_shift) and @allow_at(second.end, second_shift)
+  }
 }
 
 spec fn Scores.lowest_end(self, change: Change) -> Int {

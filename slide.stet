@@ -43,7 +43,7 @@ fn Sequences.slide_all<T: Equal>(self, scores: Scores, edit draft: Draft, places
   }
 }
 
-// How far to move a change so that it scores best. Of positions that tie, the last wins.
+// How far to move a change so that it ranks best. Of positions that tie, the last wins.
 fn Sequences.best_shift<T: Equal>(
   self,
   scores: Scores,
@@ -59,11 +59,16 @@ fn Sequences.best_shift<T: Equal>(
 
   first = -@room_behind(change, floor)
   last = @room_ahead(change, ceiling)
-  var best = first
+  var best = first, best_rank = scores.rank(change, first)
   for shift in first + 1..last + 1 {
+    invariant best_rank == scores.rank(change, best)
     invariant every other in first..shift { scores.prefers(change, best, other) }
 
-    if scores.of_change(change, shift) >= scores.of_change(change, best) { best = shift }
+    rank = scores.rank(change, shift)
+    if rank >= best_rank {
+      best = shift
+      best_rank = rank
+    }
   }
 
   best

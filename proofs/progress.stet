@@ -14,12 +14,14 @@ spec fn Scores.total_slack(self, script: [Change]) -> Int {
   script.sum(change => @slack(change))
 }
 
-// How far a change is from the highest score and the last position that the types allow. One point
-// of score outweighs any distance, so this falls whenever a change slides.
+// How far a change is from being clean, with the highest score and the last position that the types
+// allow. Being clean outweighs any score, and one point of score outweighs any distance, so this
+// falls whenever a change slides.
 spec fn Scores.slack(self, change: Change) -> Int {
   claim result >= 0
 
-  ((1 << 33) - @total_at(change, 0)) * (1 << 57) + (1 << 56) - change.start.before
+  unclean = if @cuts.is_clean_at(change, 0) { 0 } else { 1 << 35 }
+  (unclean + (1 << 33) - @total_at(change, 0)) * (1 << 57) + (1 << 56) - change.start.before
 }
 
 // Whether `next` has no more changes than `script`, and is longer by at most `cost` for each one

@@ -1,4 +1,4 @@
-// Generated scripts and scores, and a plain way to score a position in one.
+// Generated scripts, scores and cut rules, and a plain way to score a position in one.
 import random
 import readable { Change, Position, Score }
 
@@ -48,6 +48,34 @@ pub fn draw_values(edit rng: random.Rng) -> List<Score> {
 // A score with no sense to it, which has many ties and differs between the two sequences.
 pub fn arbitrary_score(items: [Letter], at: Size, values: [Score]) -> Score {
   values[(at + items.size + Int(items.get(at) is some(:a))) % values.size]
+}
+
+// Answers for `arbitrary_rule`, from nearly all yes to all no.
+pub fn draw_answers(edit rng: random.Rng) -> List<Bool> {
+  refusals = 1 + rng.below(6)
+  List.filled_by(1 + rng.below(12), _ => rng.below(6) >= refusals)
+}
+
+// A cut rule with no sense to it, which differs between the two sequences, and may forbid their
+// ends.
+pub fn arbitrary_rule(items: [Letter], at: Size, answers: [Bool]) -> Bool {
+  answers[(at + items.size / 2 + Int(items.get(at - 1) is some(:b))) % answers.size]
+}
+
+pub fn Case.may_cut(self, at: Position, answers: [Bool]) -> Bool {
+  (at.before == 0 or at.before == @before.size or arbitrary_rule(@before, at.before, answers))
+    and (at.after == 0 or at.after == @after.size or arbitrary_rule(@after, at.after, answers))
+}
+
+pub fn Case.is_clean(self, change: Change, answers: [Bool]) -> Bool {
+  @may_cut(change.start, answers) and @may_cut(change.end, answers)
+}
+
+pub fn shifted(change: Change, shift: Int) -> Change {
+  Change {
+    start: Position { before: change.start.before + shift, after: change.start.after + shift },
+    end: Position { before: change.end.before + shift, after: change.end.after + shift },
+  }
 }
 
 // The score of one side of a change once it's moved, or none if it would leave other items behind.

@@ -2,9 +2,9 @@
 // what's true of a finished script, and this says which of the tidy scripts it has to be.
 import random
 import readable { Change, Position, Score }
-import ./cases { Case, arbitrary_score }
+import ./cases { Case, arbitrary_rule, arbitrary_score, shifted }
 
-data Model { case: Case, values: List<Score>, limit: Size }
+data Model { case: Case, values: List<Score>, limit: Size, answers: List<Bool> = [true] }
 
 fn Model.tidied(self, given: [Change]) -> List<Change> {
   script = given.filter(change => change.start != change.end)
@@ -43,12 +43,14 @@ fn Model.slid(self, script: [Change]) -> List<Change> {
 
     floor = if i == 0 { 0 } else { script[i - 1].end.before }
     ceiling = if i + 1 == script.size { @case.before.size } else { script[i + 1].start.before }
-    var options = List<(Int, Int)>()
+    var options = List<(Bool, Int, Int)>()
     for shift in floor - change.start.before..=ceiling - change.end.before {
-      if @case.score_at(change, shift, @values) is some(score) { options.push((score, shift)) }
+      if @case.score_at(change, shift, @values) is some(score) {
+        options.push((@is_clean(shifted(change, shift)), score, shift))
+      }
     }
 
-    (_, best) = options.max() else panic("a change can stay where it is")
+    (_, _, best) = options.max() else panic("a change can stay where it is")
     slid[i] = shifted(change, best)
   }
 
@@ -61,9 +63,13 @@ fn Model.joined(self, first: Change, second: Change) -> Change? {
   if @may_move(first, kept) { options.push(span(shifted(first, kept), second)) }
   if @may_move(second, -kept) { options.push(span(first, shifted(second, -kept))) }
 
+  if @is_clean(first) and @is_clean(second) { options.retain(both => @is_clean(both)) }
+
   had = @end_scores(first) + @end_scores(second)
   options.first_where(both => @end_scores(both).all(end => had.any(other => other <= end)))
 }
+
+fn Model.is_clean(self, change: Change) -> Bool { @case.is_clean(change, @answers) }
 
 fn Model.end_scores(self, change: Change) -> List<Score> {
   (removed, added) = sizes(change)
@@ -119,13 +125,6 @@ fn sizes(change: Change) -> (Int, Int) {
 
 fn span(first: Change, last: Change) -> Change { Change { start: first.start, end: last.end } }
 
-fn shifted(change: Change, shift: Int) -> Change {
-  Change {
-    start: Position { before: change.start.before + shift, after: change.start.after + shift },
-    end: Position { before: change.end.before + shift, after: change.end.after + shift },
-  }
-}
-
 fn expect_agreement(case: Case, values: [Score], limit: Size) {
   tidied = readable.tidy(
     case.before,
@@ -153,5 +152,35 @@ test "tidying agrees with the model on long scripts and any scores" (seed: u64) 
   for _ in 0..10 {
     case = cases.draw(edit rng)
     expect_agreement(case, cases.draw_values(edit rng), rng.below(5))
+  }
+}
+
+fn expect_agreement_with_rule(case: Case, values: [Score], limit: Size, answers: [Bool]) {
+  tidied = readable.tidy(
+    case.before,
+    case.after,
+    case.script,
+    (items, at) => arbitrary_score(items, at, values),
+    limit,
+    (items, at) => arbitrary_rule(items, at, answers),
+  )
+  expect tidied.script == Model { case, values, limit, answers }.tidied(case.script)
+}
+
+test "with a cut rule, tidying agrees with the model on every script of up to five steps" {
+  for size in 0..=5 {
+    for case in cases.all_of_size(size) {
+      expect_agreement_with_rule(case, [0], 0, [true, false])
+      expect_agreement_with_rule(case, [1, 0, 2, -1, 1], 2, [true, false, true])
+    }
+  }
+}
+
+test "tidying agrees with the model on long scripts and any cut rule" (seed: u64) {
+  var rng = random.new(seed)
+  for _ in 0..10 {
+    case = cases.draw(edit rng)
+    values = cases.draw_values(edit rng)
+    expect_agreement_with_rule(case, values, rng.below(5), cases.draw_answers(edit rng))
   }
 }

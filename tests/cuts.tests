@@ -1,0 +1,71 @@
+// Tidying with a caller's own cut rule.
+import readable
+import ./marks
+
+// Every boundary scores 0, and only those in `allowed` may be cut, in either sequence.
+fn tidied(marked: Str, allowed: [Size]) -> (Text, Int) {
+  example = marks.parse(marked)
+  result = readable.tidy(
+    example.before,
+    example.after,
+    example.script,
+    (_, _) => 0,
+    cut_rule: (_, at) => allowed.has(at),
+  )
+  (example.marked(result.script), result.growth)
+}
+
+test "a change slides to a clean position, past those that aren't" {
+  expect tidied("aaa<a>", [1, 2]) == ("a<a>aa", 0)
+  expect tidied("aaaaa[a]", [1, 2]) == ("a[a]aaaa", 0)
+}
+
+test "of clean positions that tie, the last wins" {
+  expect tidied("<a>aaaaaaa", [1, 2, 4, 5]) == ("aaaa<a>aaa", 0)
+}
+
+test "a clean position beats one that isn't, whatever they score" {
+  example = marks.parse("aaa[aa]<a>")
+  result = readable.tidy(
+    example.before,
+    example.after,
+    example.script,
+    (_, at) => if at < 3 { i32.min_value() } else { i32.max_value() },
+    cut_rule: (_, at) => at < 3,
+  )
+  expect example.marked(result.script) == "[aa]<a>aaa"
+}
+
+// Every boundary scores 0, nothing is swallowed, and there may be no cut just before a B.
+fn joined(marked: Str) -> Text {
+  example = marks.parse(marked)
+  result = readable.tidy(
+    example.before,
+    example.after,
+    example.script,
+    (_, _) => 0,
+    swallow_up_to: 0,
+    cut_rule: (chars, at) => chars[at] != 'B',
+  )
+  example.marked(result.script)
+}
+
+test "two clean changes aren't joined into one that isn't" {
+  expect joined("x<ab>a<c>y") == "xa<bac>y"
+  expect joined("x<aB>a<c>y") == "x<aB>a<c>y"
+}
+
+test "the later neighbor moves if moving the earlier one wouldn't be clean" {
+  expect joined("x<aB>a<ca>y") == "x<aBac>ay"
+}
+
+test "the rule is asked once for each boundary between two items" {
+  example = marks.parse("a<a>aa")
+  var asked = List<(Int, Int)>()
+  _ = readable.tidy(example.before, example.after, example.script, (_, _) => 0, 3, (chars, at) => {
+    asked.push((chars.size, at))
+    asked.size % 3 == 0
+  })
+
+  expect asked.sorted() == [(3, 1), (3, 2), (4, 1), (4, 2), (4, 3)]
+}
