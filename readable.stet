@@ -1,5 +1,6 @@
 // Tidies an edit script for people to read. It slides changes to natural boundaries, joins
-// neighbors, and swallows coincidental matches. The modules prose and indented have scores for it.
+// neighbors, and swallows coincidental matches. Given a cut rule, it also widens changes that cut
+// where they may not. The modules prose and indented have scores for it.
 //
 //     script = readable.from_diff(diff.items(before, after))
 //     tidied = readable.tidy(before, after, script, prose.by_char)
@@ -14,6 +15,7 @@ part draft
 part due
 part slide
 part merge
+part widen
 part convert
 part rules
 part convert_rules
@@ -34,6 +36,7 @@ pub data Tidied { script: List<Change>, growth: Int }
 //
 // `cut_rule(items, at)` says whether a change may start or finish just before `items[at]`. It's
 // called once for each boundary between two items, since the ends of a sequence may always be cut.
+// A change that can't slide to where the rule allows it is widened, whatever `swallow_up_to` is.
 pub fn tidy<T: Equal>(
   before: [T],
   after: [T],
@@ -43,14 +46,14 @@ pub fn tidy<T: Equal>(
   cut_rule: fn([T], Size) -> Bool = anywhere,
 ) -> Tidied fails InvalidScript {
   spec given = Sequences { before, after }
+  spec rated = given.scores(score, cut_rule)
+  spec was_clean = rated.cuts.are_clean(script)
 
   claim succeeds == given.is_correct(script)
   claim if succeeds { given.is_correct(result.script) }
-  claim if succeeds {
-    given.is_tidy(given.scores(score, cut_rule), result.script, swallow_up_to)
-  }
-
-  claim if succeeds and given.is_tidy(given.scores(score, cut_rule), script, swallow_up_to) {
+  claim if succeeds { given.is_tidy(rated, result.script, swallow_up_to) }
+  claim if succeeds { rated.cuts.are_clean(result.script) }
+  claim if succeeds and was_clean and given.is_tidy(rated, script, swallow_up_to) {
     result.script == script
   }
 
@@ -58,20 +61,28 @@ pub fn tidy<T: Equal>(
     result.growth == edited_items(result.script) - edited_items(script)
   }
 
-  // A reader is never shown more changes, and each one that's saved costs at most one tiny match.
-  claim if succeeds {
-    result.script.size <= script.size
-      and 0 <= result.growth <= 2 * swallow_up_to * (script.size - result.script.size)
+  // A reader is never shown more changes. Unless one has to be widened, each that's saved costs at
+  // most one tiny match.
+  claim if succeeds { result.script.size <= script.size and result.growth >= 0 }
+  claim if succeeds and was_clean {
+    result.growth <= 2 * swallow_up_to * (script.size - result.script.size)
   }
 
-  claim if succeeds and given.scores(score, cut_rule).are_all_natural() { result.growth == 0 }
+  claim if succeeds and was_clean and rated.are_all_natural() { result.growth == 0 }
 
   claim terminates
 
   sequences = Sequences { before, after }
   sequences.validate(script)
 
-  tidied = sequences.settle(sequences.scores(score, cut_rule), script, swallow_up_to)
+  scores = sequences.scores(score, cut_rule)
+  var tidied = sequences.settle(scores, script, swallow_up_to)
+
+  // Once is enough, since settling keeps clean changes clean.
+  if not tidied.all(change => scores.cuts.is_clean(change)) {
+    tidied = sequences.settle(scores, sequences.widened(scores.cuts, tidied), swallow_up_to)
+  }
+
   Tidied { script: tidied, growth: sequences.length(tidied) - sequences.length(script) }
 }
 

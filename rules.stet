@@ -94,6 +94,11 @@ spec fn Scores.prefers(self, change: Change, chosen: Int, other: Int) -> Bool {
   }
 }
 
+// Whether every change of a script is clean, apart from any that are empty.
+spec fn Cuts.are_clean(self, script: [Change]) -> Bool {
+  every change in script { change.start == change.end or @is_clean_at(change, 0) }
+}
+
 // Whether a change that's moved by `shift` items may cut both sequences where it starts and where
 // it finishes.
 spec fn Cuts.is_clean_at(self, change: Change, shift: Int) -> Bool {

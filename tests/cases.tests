@@ -72,10 +72,11 @@ pub fn Case.is_clean(self, change: Change, answers: [Bool]) -> Bool {
 }
 
 pub fn shifted(change: Change, shift: Int) -> Change {
-  Change {
-    start: Position { before: change.start.before + shift, after: change.start.after + shift },
-    end: Position { before: change.end.before + shift, after: change.end.after + shift },
-  }
+  Change { start: stepped(change.start, shift), end: stepped(change.end, shift) }
+}
+
+pub fn stepped(at: Position, shift: Int) -> Position {
+  Position { before: at.before + shift, after: at.after + shift }
 }
 
 // The score of one side of a change once it's moved, or none if it would leave other items behind.

@@ -59,6 +59,41 @@ test "the later neighbor moves if moving the earlier one wouldn't be clean" {
   expect joined("x<aB>a<ca>y") == "x<aBac>ay"
 }
 
+test "the ends of a sequence may be cut, whatever the rule says" {
+  expect tidied("ab[c]<x>de", []) == ("[abcde]<abxde>", 8)
+  expect tidied("[abcde]<abxde>", []) == ("[abcde]<abxde>", 0)
+}
+
+test "an empty change is dropped, and never widened" { expect tidied("a[]bc", []) == ("abc", 0) }
+
+test "a change is widened to the nearest places where both sequences may be cut" {
+  expect tidied("abcd[e]<xy>fghij", [1, 2, 6, 8, 9]) == ("ab[cdefgh]<cdxyfgh>ij", 10)
+}
+
+test "a start or a finish that's allowed stays" {
+  expect tidied("ab[c]<x>def", [1, 2, 5]) == ("ab[cde]<xde>f", 4)
+  expect tidied("ab[c]<x>def", [1, 3, 5]) == ("a[bc]<bx>def", 2)
+}
+
+test "changes that meet as they're widened become one" {
+  expect tidied("[a]<x>bcde[f]<y>", []) == ("[abcdef]<xbcdey>", 8)
+  expect tidied("[a]<x>bcde[f]<y>", [3]) == ("[abcdef]<xbcdey>", 8)
+  expect tidied("[a]<x>bcdefgh[i]<y>", [2, 7]) == ("[ab]<xb>cdefg[hi]<hy>", 4)
+}
+
+test "a whole block is widened too, where it cuts the sequence that it has no items of" {
+  example = marks.parse("ab<x>cd")
+  result = readable.tidy(
+    example.before,
+    example.after,
+    example.script,
+    (_, _) => 1,
+    swallow_up_to: 0,
+    cut_rule: (chars, at) => chars[at - 1..=at] != ['b', 'c'],
+  )
+  expect example.marked(result.script) == "a[bc]<bxc>d"
+}
+
 test "the rule is asked once for each boundary between two items" {
   example = marks.parse("a<a>aa")
   var asked = List<(Int, Int)>()

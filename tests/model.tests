@@ -2,7 +2,7 @@
 // what's true of a finished script, and this says which of the tidy scripts it has to be.
 import random
 import readable { Change, Position, Score }
-import ./cases { Case, arbitrary_rule, arbitrary_score, shifted }
+import ./cases { Case, arbitrary_rule, arbitrary_score, shifted, stepped }
 
 data Model { case: Case, values: List<Score>, limit: Size, answers: List<Bool> = [true] }
 
@@ -17,6 +17,7 @@ fn Model.tidied(self, given: [Change]) -> List<Change> {
     @slid(script),
     merged(script, (first, second) => @joined(first, second)),
     merged(script, (first, second) => @swallowed(first, second)),
+    @widened(script),
   ]
 
   if outcomes.first_where(outcome => outcome != script) is some(next) {
@@ -100,6 +101,29 @@ fn Model.swallowed(self, first: Change, second: Change) -> Change? {
   ends = [first.end, second.start]
   if ends.all(at => @is_natural_before(at) and @is_natural_after(at)) { return none }
   span(first, second)
+}
+
+// Each change moves its ends out on its own, as far as its neighbors were. Those that then touch or
+// overlap become one.
+fn Model.widened(self, script: [Change]) -> List<Change> {
+  var widened = copy script
+  for i, edit change in widened {
+    floor = if i == 0 { 0 } else { script[i - 1].end.before }
+    ceiling = if i + 1 == script.size { @case.before.size } else { script[i + 1].start.before }
+    while change.start.before > floor and not @case.may_cut(change.start, @answers) {
+      change.start = stepped(change.start, -1)
+    }
+
+    while change.end.before < ceiling and not @case.may_cut(change.end, @answers) {
+      change.end = stepped(change.end, 1)
+    }
+  }
+
+  merged(widened, (first, second) => if first.end.before >= second.start.before {
+    span(first, second)
+  } else {
+    none
+  })
 }
 
 fn Model.is_spared(self, change: Change) -> Bool {

@@ -2,7 +2,7 @@
 // helpers.
 import random
 import readable { Change, Score }
-import ./cases { Case, Letter, arbitrary_score }
+import ./cases { Case, Letter, arbitrary_rule, arbitrary_score }
 
 fn Case.applied(self, script: [Change]) -> List<Letter> {
   var items = copy @before
@@ -98,4 +98,59 @@ test "a script that cuts only at good boundaries still does so once it's joined"
     swallow_up_to: 0,
   )
   for at in cuts(tidied.script) { expect good.has(at) }
+}
+
+fn Case.tidied(
+  self,
+  script: [Change],
+  values: [Score],
+  limit: Size,
+  answers: [Bool],
+) -> readable.Tidied {
+  readable.tidy(
+    @before,
+    @after,
+    script,
+    (items, at) => arbitrary_score(items, at, values),
+    limit,
+    (items, at) => arbitrary_rule(items, at, answers),
+  )
+}
+
+test "with any cut rule, the script is correct and clean, and stays as it is" (seed: u64) {
+  var rng = random.new(seed)
+  case = cases.draw(edit rng)
+  values = cases.draw_values(edit rng)
+  limit = rng.below(5)
+  answers = cases.draw_answers(edit rng)
+
+  tidied = case.tidied(case.script, values, limit, answers)
+  expect case.applied(tidied.script) == case.after
+  expect tidied.growth == edit_count(tidied.script) - edit_count(case.script)
+  for change in tidied.script { expect case.is_clean(change, answers) }
+
+  again = case.tidied(tidied.script, values, limit, answers)
+  expect again.script == tidied.script and again.growth == 0
+}
+
+// The rule allows little but the cuts that the script has. With nothing swallowed, only widening
+// could make it grow.
+test "a script whose changes are all clean is never widened" (seed: u64) {
+  var rng = random.new(seed)
+  case = cases.draw(edit rng)
+  values = cases.draw_values(edit rng)
+  var allowed = List.filled_by(rng.below(20), _ => Size(rng.below(150)))
+  for Change { start, end } in case.script {
+    allowed.extend([start.before, start.after, end.before, end.after])
+  }
+
+  tidied = readable.tidy(
+    case.before,
+    case.after,
+    case.script,
+    (items, at) => arbitrary_score(items, at, values),
+    swallow_up_to: 0,
+    cut_rule: (_, at) => allowed.has(at),
+  )
+  expect tidied.growth == 0
 }
