@@ -1,7 +1,9 @@
-// Scores for prose, to pass to `readable.tidy`. The edges of paragraphs, lines and sentences are
-// natural. Of the other boundaries, those between words are the least awkward.
+// Scores and cut rules for prose, to pass to `readable.tidy`. The edges of paragraphs, lines and
+// sentences are natural. Of the other boundaries, those between words are the least awkward.
 
 pub module
+
+part prose_cuts
 
 import unicode
 import ./readable { Score }
@@ -22,8 +24,8 @@ table Boundary       | score: Score {
   inside_character   | -1000
 }
 
-// How many characters before a boundary are looked at. It keeps a long run of spaces or flags from
-// being read again for each boundary in it.
+// How many characters on each side of a boundary may be looked at. It keeps a long run of spaces or
+// flags from being read again for each boundary in it.
 const context_size = 16
 
 // Scores the boundary before `chars[at]`, in a text that's compared by characters.
