@@ -19,6 +19,72 @@ pub fn whole_characters_by_token(tokens: [Str], at: Size) -> Bool {
   whole_characters_by_char(chars, middle)
 }
 
+// Forbids a cut inside a grapheme or a word. A word is a run of letters, digits and underscores,
+// which goes on across an apostrophe between two letters, as in "can't", and across a comma or a
+// full stop between two digits, as in "1,250.00".
+pub fn whole_words_by_char(chars: [Char], at: Size) -> Bool {
+  require at <= chars.size
+
+  if at == 0 or at == chars.size { return true }
+
+  whole_characters_by_char(chars, at)
+    and not continues_word(
+      chars[..at].last_items(context_size),
+      chars[at..].first_items(context_size),
+    )
+}
+
+// Gives what `whole_words_by_char` does for the same place in the joined text.
+pub fn whole_words_by_token(tokens: [Str], at: Size) -> Bool {
+  require at <= tokens.size
+
+  (chars, middle) = chars_around(tokens, at)
+  whole_words_by_char(chars, middle)
+}
+
+// What a grapheme can be to a word. It goes by the grapheme's first Char.
+type Kind = letter | digit | underscore | apostrophe | separator | other
+
+fn kind_of(first: Char) -> Kind {
+  match first {
+    '_' => :underscore
+    '\'' | '’' => :apostrophe
+    ',' | '.' => :separator
+    _ if unicode.is_letter(first) => :letter
+    _ if unicode.is_digit(first) => :digit
+    else => :other
+  }
+}
+
+// Whether the graphemes on each side of a boundary are in one word.
+fn continues_word(behind: [Char], ahead: [Char]) -> Bool {
+  (previous, earlier) = last_grapheme(behind)
+  next = kind_of(ahead.first() else ' ')
+  match (previous, next) {
+    (:letter | :digit | :underscore, :letter | :digit | :underscore) => true
+    (:letter, :apostrophe) | (:digit, :separator) => second_grapheme(ahead) == previous
+    (:apostrophe, :letter) | (:separator, :digit) => last_grapheme(earlier).0 == next
+    else => false
+  }
+}
+
+// The kind of the last grapheme, and the Chars that come before it.
+fn last_grapheme(chars: [Char]) -> (Kind, [Char]) {
+  for at in reverse 0..chars.size {
+    if whole_characters_by_char(chars, at) { return (kind_of(chars[at]), chars[..at]) }
+  }
+
+  (:other, chars)
+}
+
+fn second_grapheme(chars: [Char]) -> Kind {
+  for at in 1..chars.size {
+    if whole_characters_by_char(chars, at) { return kind_of(chars[at]) }
+  }
+
+  :other
+}
+
 // The part of the joined text that a rule may look at, and where the boundary is in it.
 fn chars_around(tokens: [Str], at: Size) -> (List<Char>, Size) {
   require at <= tokens.size
