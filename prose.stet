@@ -102,6 +102,7 @@ fn continues_character(behind: [Char], next: Char) -> Bool {
   if behind.last() is some(' '..='~') and next is ' '..='~' { return false }
 
   var text = ""
+  text.reserve(4 * (context_size + 1))
   for c in behind { text.push_char(c) }
   at = text.size
   text.push_char(next)

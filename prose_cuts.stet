@@ -25,13 +25,10 @@ pub fn whole_characters_by_token(tokens: [Str], at: Size) -> Bool {
 pub fn whole_words_by_char(chars: [Char], at: Size) -> Bool {
   require at <= chars.size
 
-  if at == 0 or at == chars.size { return true }
-
-  whole_characters_by_char(chars, at)
-    and not continues_word(
-      chars[..at].last_items(context_size),
-      chars[at..].first_items(context_size),
-    )
+  // Most boundaries are inside a word, so asking that first saves a search for a grapheme.
+  behind = chars[..at].last_items(context_size)
+  ahead = chars[at..].first_items(context_size)
+  not continues_word(behind, ahead) and whole_characters_by_char(chars, at)
 }
 
 // Gives what `whole_words_by_char` does for the same place in the joined text.
@@ -58,8 +55,10 @@ fn kind_of(first: Char) -> Kind {
 
 // Whether the graphemes on each side of a boundary are in one word.
 fn continues_word(behind: [Char], ahead: [Char]) -> Bool {
+  next = kind_of(ahead.first() else return false)
+  if next == :other { return false }
+
   (previous, earlier) = last_grapheme(behind)
-  next = kind_of(ahead.first() else ' ')
   match (previous, next) {
     (:letter | :digit | :underscore, :letter | :digit | :underscore) => true
     (:letter, :apostrophe) | (:digit, :separator) => second_grapheme(ahead) == previous
@@ -91,7 +90,7 @@ fn chars_around(tokens: [Str], at: Size) -> (List<Char>, Size) {
   claim result.1 <= result.0.size
 
   var chars = List<Char>()
-  chars.reserve(2 * context_size)
+  chars.reserve(5 * context_size)
   for token in reverse tokens[..at].last_items(context_size) {
     if chars.size >= context_size { break }
 
@@ -105,8 +104,11 @@ fn chars_around(tokens: [Str], at: Size) -> (List<Char>, Size) {
   middle = chars.size
   for token in tokens[at..].first_items(context_size) {
     for c in token.chars {
-      if chars.size - middle == context_size { return (chars, middle) }
       chars.push(c)
+
+      // A rule only looks past the next Char if that's a mark which a word may go on across.
+      needed = if kind_of(chars[middle]) is :apostrophe | :separator { context_size } else { 1 }
+      if chars.size - middle >= needed { return (chars, middle) }
     }
   }
 
