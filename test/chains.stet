@@ -34,19 +34,27 @@ fn parse(marked: Str) -> Example {
 }
 
 // Tidies a script in which each of `parts` is repeated many times, before the next one starts.
+// It does so with no cut rule, and then with whole words.
 fn check(parts: [Str], opening: Str = "", closing: Str = "") {
   name = parts.join(" and then ")
   middle = parts.map(repeated => repeated.repeat(count)).join("")
   Example { before, after, edits } = parse("{opening}{middle}{closing}")
   script = readable.from_edits(before, after, edits)
 
-  start = Clock.monotonic()
-  tidied = readable.tidy(before, after, script, prose.by_char)
-  if Clock.monotonic() - start > time_limit { fail Problem.too_slow(name) }
+  for has_rule in [false, true] {
+    start = Clock.monotonic()
+    tidied = if has_rule {
+      readable.tidy(before, after, script, prose.by_char, cut_rule: prose.whole_words_by_char)
+    } else {
+      readable.tidy(before, after, script, prose.by_char)
+    }
 
-  shown = readable.pieces(before, after, tidied.script)
-    .flat_map(piece => if piece is :kept(chars) | :added(chars) { chars } else { [] })
-  if shown != after { fail Problem.wrong_text(name) }
+    if Clock.monotonic() - start > time_limit { fail Problem.too_slow(name) }
+
+    shown = readable.pieces(before, after, tidied.script)
+      .flat_map(piece => if piece is :kept(chars) | :added(chars) { chars } else { [] })
+    if shown != after { fail Problem.wrong_text(name) }
+  }
 }
 
 // Every text of up to `size` characters, of which each is a letter, a space or a line break.

@@ -35,6 +35,19 @@ fn check_prose(name: Str, old_text: Str, new_text: Str, edits: [Edit], expected_
   if shown != after.size { fail Problem.wrong_shown_size(shown) }
 }
 
+// Replaces the first Char of each of many copies of `text`, and keeps the words whole.
+fn check_words(name: Str, text: Str, replacement: Char, expected_changes: Size) {
+  size = text.char_count()
+  before = many(text).char_list()
+  after = List.filled_by(before.size, at => if at % size == 0 { replacement } else { before[at] })
+  script = readable.from_edits(before, after, repeated([:remove(1), :add(1), :keep(size - 1)]))
+  check(
+    name,
+    expected_changes,
+    () => readable.tidy(before, after, script, prose.by_char, cut_rule: prose.whole_words_by_char),
+  )
+}
+
 fn many(text: Str) -> Text { text.repeat(count) }
 
 fn repeated(edits: [Edit]) -> List<Edit> {
@@ -73,6 +86,11 @@ fn main() {
     1,
   )
 
+  check_words("many words", "store and go. ", 'S', count)
+  check_words("one long word", "abcdefghij", 'x', 1)
+  check_words("one long amount", "125,000,", '7', 1)
+  check_words("one long Chinese word", "她去了商店买面包", '他', 1)
+
   before = List<Str>.filled(3 * count, "")
   after = List<Str>.filled(2 * count, "")
   script = readable.from_edits(before, after, repeated([:keep(2), :remove(1)]))
@@ -80,4 +98,19 @@ fn main() {
   // Both edges of the text score best, so the removals gather at each.
   check("blank lines", 2, () => readable.tidy(before, after, script, indented.by_line))
   check("earliest is best", 1, () => readable.tidy(before, after, script, (_, at) => i32(-at)))
+
+  old_tokens = List<Str>.filled(6 * count, "ab")
+  new_tokens = List<Str>.filled_by(6 * count, at => if at % 6 == 0 { "x" } else { "ab" })
+  replacing = readable.from_edits(old_tokens, new_tokens, repeated([:remove(1), :add(1), :keep(5)]))
+  check(
+    "one long word of tokens",
+    1,
+    () => readable.tidy(
+      old_tokens,
+      new_tokens,
+      replacing,
+      prose.by_token,
+      cut_rule: prose.whole_words_by_token,
+    ),
+  )
 }
