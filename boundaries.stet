@@ -19,6 +19,8 @@ fn Sequences.scores(
   claim @is_covered_by(result)
   claim every at, each in result.before { each == score(@before, at) }
   claim every at, each in result.after { each == score(@after, at) }
+  claim every at in 1..@before.size { result.cuts.before[at] == cut_rule(@before, at) }
+  claim every at in 1..@after.size { result.cuts.after[at] == cut_rule(@after, at) }
 
   Scores {
     before: List.filled_by(@before.size + 1, at => score(@before, at)),
@@ -74,6 +76,5 @@ fn is_natural_span(scores: [Score], start: Size, end: Size) -> Bool {
 spec fn Sequences.is_covered_by(self, scores: Scores) -> Bool {
   scores.before.size == @before.size + 1
     and scores.after.size == @after.size + 1
-    and scores.cuts.before.size == @before.size + 1
-    and scores.cuts.after.size == @after.size + 1
+    and @is_cut_by(scores.cuts)
 }

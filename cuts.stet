@@ -20,3 +20,13 @@ fn Cuts.allow(self, at: Position) -> Bool { @before[at.before] and @after[at.aft
 
 // Unlike a score, this counts a side with no items, since an insertion parts the old items too.
 fn Cuts.is_clean(self, change: Change) -> Bool { @allow(change.start) and @allow(change.end) }
+
+// Whether there's an answer for each boundary, and the ends of both sequences may be cut.
+spec fn Sequences.is_cut_by(self, cuts: Cuts) -> Bool {
+  cuts.before.size == @before.size + 1
+    and cuts.after.size == @after.size + 1
+    and cuts.before[0]
+    and cuts.before[@before.size]
+    and cuts.after[0]
+    and cuts.after[@after.size]
+}

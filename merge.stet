@@ -16,6 +16,7 @@ fn Sequences.compacted<T: Equal>(self, script: [Change]) -> List<Change> {
   claim @is_correct(result) and only_grew(script, result, 0)
   claim every change in result { not change.is_empty() }
   claim if are_apart(script) { result == script }
+  claim every cuts: Cuts { cuts.stay_clean(script, result) }
 
   var done = List<Change>()
   for index, change in script {
@@ -23,6 +24,7 @@ fn Sequences.compacted<T: Equal>(self, script: [Change]) -> List<Change> {
       and only_grew(script[..index], done, 0)
     invariant every kept in done { not kept.is_empty() }
     invariant if are_apart(script) { done == script[..index] }
+    invariant every cuts: Cuts { cuts.stay_clean(script, done) }
 
     if change.is_empty() { continue }
 
@@ -47,6 +49,7 @@ fn Sequences.merge_all<T: Equal>(
   proved require @is_sound(draft) and draft.disturbed.is_empty() and @is_covered_by(scores)
   claim @is_sound(draft) and draft.follows(old draft)
   claim only_grew(old draft.changes, draft.changes, scores.merge_cost(kind))
+  claim scores.cuts.stay_clean(old draft.changes, draft.changes)
   claim draft.disturbed.is_empty() or live_count(draft.changes) < live_count(old draft.changes)
   claim every place in places {
     draft.disturbed.has(place) or @is_apart_at(scores, draft, place, kind)
@@ -60,6 +63,7 @@ fn Sequences.merge_all<T: Equal>(
   while pending.pop() is some(place) {
     invariant @is_sound(draft) and draft.follows(old draft)
     invariant only_grew(old draft.changes, draft.changes, scores.merge_cost(kind))
+    invariant scores.cuts.stay_clean(old draft.changes, draft.changes)
     invariant draft.disturbed.is_empty()
       or live_count(draft.changes) < live_count(old draft.changes)
     invariant every seen in places {
@@ -103,6 +107,13 @@ fn Sequences.merge<T: Equal>(
         scores.ends_reach(both, floor)
       }
     }
+  }
+
+  // No merge of clean changes leaves a cut that the rule forbids.
+  claim if result is some(both)
+      and scores.cuts.is_clean_at(first, 0)
+      and scores.cuts.is_clean_at(second, 0) {
+    scores.cuts.is_clean_at(both, 0)
   }
 
   match kind {

@@ -11,22 +11,75 @@ import ./indented
 import ./prose
 import ./readable { Change, Score }
 
-// Stands for any score at all, by looking its answers up in two arbitrary tables.
-pub data ScoreTables { before: List<Score>, after: List<Score> }
+// Stands for any score and any cut rule at all, by looking their answers up in arbitrary tables.
+pub data Tables {
+  before: List<Score>,
+  after: List<Score>,
+  cuts_before: List<Bool>,
+  cuts_after: List<Bool>,
+}
 
 // The default only makes this answer for tables of any size.
-fn ScoreTables.score(self, is_before: Bool, at: Size) -> Score {
+fn Tables.score(self, is_before: Bool, at: Size) -> Score {
   (if is_before { @before.get(at) } else { @after.get(at) }) else 0
+}
+
+fn Tables.allows(self, is_before: Bool, at: Size) -> Bool {
+  (if is_before { @cuts_before.get(at) } else { @cuts_after.get(at) }) else true
 }
 
 pub fn tidy_with(
   before: [Int],
   after: [Int],
   script: [Change],
-  tables: ScoreTables,
+  tables: Tables,
   limit: Size,
 ) -> readable.Tidied {
   claim never panics
+
+  readable.tidy(
+    before,
+    after,
+    script,
+    (items, at) => tables.score(items == before, at),
+    limit,
+    (items, at) => tables.allows(items == before, at),
+  )
+}
+
+// This asks the rule itself, and not what `tidy` remembers of it.
+pub fn no_change_cuts_where_the_rule_forbids(
+  before: [Int],
+  after: [Int],
+  script: [Change],
+  tables: Tables,
+  limit: Size,
+) -> Bool {
+  claim result
+
+  tidied = tidy_with(before, after, script, tables, limit) catch _ { return true }
+  for change in tidied.script {
+    for at in [change.start, change.end] {
+      if 0 < at.before < before.size and not tables.allows(true, at.before) { return false }
+      if 0 < at.after < after.size and not tables.allows(after == before, at.after) { return false }
+    }
+  }
+
+  true
+}
+
+// With no cut rule nothing is widened, so only swallowing makes a script grow.
+pub fn growth_is_limited_with_no_cut_rule(
+  before: [Int],
+  after: [Int],
+  script: [Change],
+  tables: Tables,
+  limit: Size,
+) -> readable.Tidied {
+  claim never panics
+  claim if succeeds {
+    result.growth <= 2 * limit * (script.size - result.script.size)
+  }
 
   readable.tidy(before, after, script, (items, at) => tables.score(items == before, at), limit)
 }
@@ -35,7 +88,7 @@ pub fn tidying_twice_changes_nothing(
   before: [Int],
   after: [Int],
   script: [Change],
-  tables: ScoreTables,
+  tables: Tables,
   limit: Size,
 ) -> Bool {
   claim result
@@ -50,7 +103,7 @@ pub fn tidied_script_rebuilds_after(
   before: [Int],
   after: [Int],
   script: [Change],
-  tables: ScoreTables,
+  tables: Tables,
   limit: Size,
 ) -> Bool {
   claim result
@@ -79,7 +132,7 @@ pub fn accepted_steps_can_be_tidied_and_shown(
   before: [Int],
   after: [Int],
   edits: [readable.Edit],
-  tables: ScoreTables,
+  tables: Tables,
   limit: Size,
 ) -> Bool {
   claim result
@@ -90,7 +143,8 @@ pub fn accepted_steps_can_be_tidied_and_shown(
   true
 }
 
-// The laws about `tidy` suppose that its score finishes and doesn't panic. The ready-made ones do.
+// The laws about `tidy` suppose that its score and its cut rule finish and don't panic. The
+// ready-made ones do.
 pub fn ready_made_scores_answer(chars: [Char], texts: [Str], at: Size) {
   claim never panics
   claim terminates
@@ -99,5 +153,20 @@ pub fn ready_made_scores_answer(chars: [Char], texts: [Str], at: Size) {
   if at <= texts.size {
     _ = prose.by_token(texts, at)
     _ = indented.by_line(texts, at)
+  }
+}
+
+pub fn ready_made_cut_rules_answer(chars: [Char], texts: [Str], at: Size) {
+  claim never panics
+  claim terminates
+
+  if at <= chars.size {
+    _ = prose.whole_characters_by_char(chars, at)
+    _ = prose.whole_words_by_char(chars, at)
+  }
+
+  if at <= texts.size {
+    _ = prose.whole_characters_by_token(texts, at)
+    _ = prose.whole_words_by_token(texts, at)
   }
 }

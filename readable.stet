@@ -57,6 +57,7 @@ pub fn tidy<T: Equal>(
     result.script == script
   }
 
+  claim if was_clean { Sequences.widened never called }
   claim if succeeds {
     result.growth == edited_items(result.script) - edited_items(script)
   }
@@ -96,6 +97,7 @@ fn Sequences.settle<T: Equal>(
   proved require @is_correct(script) and @is_covered_by(scores)
   claim @is_correct(result) and @is_tidy(scores, result, swallow_up_to)
   claim if @is_tidy(scores, script, swallow_up_to) { result == script }
+  claim scores.cuts.stay_clean(script, result)
   claim result.size <= script.size
     and 0
       <= edited_items(result) - edited_items(script)
@@ -111,6 +113,7 @@ fn Sequences.settle<T: Equal>(
     // This is why the passes can skip places, and still leave nothing to do.
     invariant @is_tracked(scores, draft, due, swallow_up_to)
     invariant if @is_finished(scores, first, swallow_up_to) { draft == first }
+    invariant scores.cuts.stay_clean(script, draft.changes)
     decreases (live_count(draft.changes), scores.total_slack(draft.changes))
 
     due.take_disturbed(edit draft)
@@ -140,6 +143,7 @@ fn Sequences.improve<T: Equal>(
   proved require @is_tracked(scores, draft, due, swallow_up_to)
   claim @is_sound(draft) and @is_tracked(scores, draft, due, swallow_up_to)
   claim only_grew(old draft.changes, draft.changes, scores.swallow_cost(swallow_up_to))
+  claim scores.cuts.stay_clean(old draft.changes, draft.changes)
   claim if result {
     scores.is_progress(old draft.changes, draft.changes)
   } else {

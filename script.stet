@@ -70,6 +70,10 @@ fn match_start(script: [Change], index: Size) -> Position {
   if index == 0 { origin } else { script[index - 1].end }
 }
 
+fn Sequences.match_end(self, script: [Change], index: Size) -> Position {
+  script.get(index)?.start else @end()
+}
+
 fn Sequences.validate<T: Equal>(self, script: [Change]) fails InvalidScript {
   claim succeeds == @is_correct(script)
 

@@ -9,6 +9,7 @@ fn Sequences.slide_all<T: Equal>(self, scores: Scores, edit draft: Draft, places
   proved require @is_sound(draft) and draft.disturbed.is_empty() and @is_covered_by(scores)
   claim @is_sound(draft) and draft.follows(old draft)
   claim only_grew(old draft.changes, draft.changes, 0)
+  claim scores.cuts.stay_clean(old draft.changes, draft.changes)
   claim draft.disturbed.is_empty() or scores.is_progress(old draft.changes, draft.changes)
   claim every place in places {
     draft.disturbed.has(place) or @is_best_at(scores, draft, place)
@@ -21,6 +22,7 @@ fn Sequences.slide_all<T: Equal>(self, scores: Scores, edit draft: Draft, places
   for index, place in places {
     invariant @is_sound(draft) and draft.follows(old draft)
     invariant only_grew(old draft.changes, draft.changes, 0)
+    invariant scores.cuts.stay_clean(old draft.changes, draft.changes)
     invariant draft.disturbed.is_empty() or scores.is_progress(old draft.changes, draft.changes)
     invariant if waiting is some(next) { draft.disturbed.has(next) }
     invariant every seen in places[..index] {

@@ -33,6 +33,10 @@ spec fn only_grew(script: [Change], next: [Change], cost: Int) -> Bool {
       <= cost * (live_count(script) - live_count(next))
 }
 
+spec fn Cuts.stay_clean(self, script: [Change], next: [Change]) -> Bool {
+  if @are_clean(script) { @are_clean(next) }
+}
+
 spec fn live_count(script: [Change]) -> Int { script.count(change => change.start != change.end) }
 
 // The most that one merge can add to a script.
