@@ -63,8 +63,9 @@ fn Sequences.best_shift<T: Equal>(
   last = @room_ahead(change, ceiling)
   var best = first, best_rank = scores.rank(change, first)
   for shift in first + 1..last + 1 {
-    invariant best_rank == scores.rank(change, best)
+    // `best` is preferred to every position that's been tried.
     invariant every other in first..shift { scores.prefers(change, best, other) }
+    invariant best_rank == scores.rank(change, best)
 
     rank = scores.rank(change, shift)
     if rank >= best_rank {

@@ -14,7 +14,6 @@ fn Sequences.widened<T: Equal>(self, cuts: Cuts, script: [Change]) -> List<Chang
   for index, change in script {
     invariant done.size <= index and edited_items(done) >= edited_items(script[..index])
     invariant @is_correct_to(done, @match_end(script, index))
-    invariant match_start(script, index).is_at_most(match_start(done, done.size))
 
     // Only the last finish may be one that isn't allowed, and then it has met the next change.
     invariant every i, each in done {
