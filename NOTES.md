@@ -1,7 +1,7 @@
 # Notes
 
 ## Open questions
-None.
+- Does the accepted limit on long runs of repeated items still hold inside one word? The ticket for cut rules says that one very long word with many changes mustn't take quadratic time. Widening doesn't. But sliding can, if the word has a run of thousands of equal letters, as in `[+a+]aaa` many times and then `[+b+]a` many times. That takes about 0.6 s with 8,000 of each, with or without a cut rule. It's the second slow case in README.md, so it's left as accepted.
 
 ## Rules that must always hold
 1. The tidied script still turns the first sequence into exactly the second.

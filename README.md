@@ -39,7 +39,7 @@ The items can be of any type that has `==`, as long as each item equals itself, 
 
 | Call | What it does |
 |-|-|
-| `tidy(before, after, script, score, swallow_up_to: 3)` | Returns the tidied `script`, and its `growth`: how many more items it removes and adds. |
+| `tidy(before, after, script, score, swallow_up_to: 3, cut_rule: anywhere)` | Returns the tidied `script`, and its `growth`: how many more items it removes and adds. |
 | `from_edits(before, after, edits)` | Makes a script from steps such as `[:keep(2), :remove(1), :add(4)]`. |
 | `from_diff(items)` | Makes a script from the result of `diff.items`. |
 | `pieces(before, after, script)` | Returns the kept, removed and added runs as slices, for showing. |
@@ -48,13 +48,14 @@ All but `from_diff` fail with an `InvalidScript`, which says where, if the scrip
 
 ## What tidying does
 Each of these is a pass over the whole script, from its start. Tidying runs the first one that changes anything, and repeats that until none does.
-1. **Slide.** A change moves along repeated items to its best position between its neighbors. A change's *ends* are both ends of what it removes and both ends of what it adds, and a side with no items has none. A position's score is their total. Of positions that tie, the last wins. Changes that touch become one.
-2. **Join.** A change that can slide all the way to a neighbor joins it, unless the joined change would have an end that scores less than the worst end of the two. So `Pay [+1500 or +]150[+,+] now.` stays as it is.
+1. **Slide.** A change moves along repeated items to its best position between its neighbors. A change's *ends* are both ends of what it removes and both ends of what it adds, and a side with no items has none. A position's score is their total. A *clean* position, which is one that the cut rule allows, beats any other. After that the score decides, and of positions that tie, the last wins. Changes that touch become one.
+2. **Join.** A change that can slide all the way to a neighbor joins it, unless the joined change would have an end that scores less than the worst end of the two. So `Pay [+1500 or +]150[+,+] now.` stays as it is. Nor are two clean changes joined into one that isn't clean.
 3. **Swallow.** A match becomes part of the changes around it if it has an awkward end, has at most `swallow_up_to` items, and is no longer than the longer side of each of them. Each swallowed item adds 2 to the growth.
+4. **Widen.** Every change that isn't clean takes in the kept items next to it, back to the nearest place where both sequences may be cut, and on to the nearest likewise. A start or a finish that's allowed stays. Changes that meet become one. Each item that's taken in adds 2 to the growth, whatever `swallow_up_to` is.
 
-The last two spare an insertion or a removal whose ends are both natural, such as a new sentence or function. It isn't moved to join a neighbor, though a neighbor may slide to it, and no match beside it is swallowed.
+Joining and swallowing spare an insertion or a removal whose ends are both natural, such as a new sentence or function. It isn't moved to join a neighbor, though a neighbor may slide to it, and no match beside it is swallowed. Widening spares nothing.
 
-Tidying doesn't shorten a wasteful script, split a change, or widen one to reach a better boundary.
+Tidying doesn't shorten a wasteful script, split a change, or widen one just to reach a better score.
 
 ## Scores
 A score is a function `(items, at) -> i32` that rates the boundary before `items[at]`, for `at` from 0 to `items.size`. Higher is better. A boundary above 0 is *natural*, and any other is *awkward*.
@@ -69,25 +70,54 @@ The ready-made ones are rules of thumb, so "Dr. " counts as the end of a sentenc
 
 You can pass a score of your own, as a closure. This one favors changes that start just after a 0: `(items, at) => if at == 0 or items[at - 1] == 0 { 1 } else { 0 }`.
 
-## Speed
-Every boundary is scored once, and kept in four bytes. Two texts with 8 million characters between them and 200,000 changes take about 0.5 s, since a pass only looks again where something has changed. Scoring as much text that isn't ASCII takes about 2 s.
+## Cut rules
+By characters, a tidied script can still cut a word or an amount. To keep them whole, pass a cut rule:
 
-A long run of repeated items can still take quadratic time, because a change tries all of the run each time that it or a neighbor changes. That's an accepted limit, and has been seen in two cases:
+```stet
+tidied = readable.tidy(before, after, script, prose.by_char, cut_rule: prose.whole_words_by_char)
+```
+
+    to the st[-ore-][+ation+].   becomes   to the [-store-][+station+].
+    Pay $1,[-2-][+7+]50.00       becomes   Pay $[-1,250.00-][+1,750.00+]
+
+A cut rule is a function `(items, at) -> Bool` that says whether a change may cut at the boundary before `items[at]`. It isn't asked about the very start or end of a sequence, which may always be cut. A change cuts both sequences where it starts and where it finishes, even on a side with no items, so `foot[+ +]ball` cuts the old word. A change is *clean* if the rule allows all of its cuts. With no rule, every change is.
+
+| Cut rule, for `Char` or for `Str` | It forbids a cut inside |
+|-|-|
+| `prose.whole_characters_by_char`, `prose.whole_characters_by_token` | What Unicode calls a grapheme, such as a flag, a letter with its accents, or CR LF |
+| `prose.whole_words_by_char`, `prose.whole_words_by_token` | A grapheme or a word |
+
+A word is a run of letters, decimal digits and underscores, of any script. It goes on across one apostrophe (`'` or `’`) between two letters, and across one comma or full stop between two digits. A grapheme counts as whatever its first code point is. So `can't` and `1,250.00` are each one word, and `well-known` is two. By tokens, the answer is the one for the same place in the joined text.
+
+The ready-made rules have two limits:
+- Writing without spaces, such as Chinese, is one word up to its punctuation, so a small change in it is widened to the whole clause. Whole characters may suit it better.
+- They look at most 16 Chars or tokens from a boundary. That's enough for a word of any length, but they may allow a cut in the ninth or a later flag of an unbroken row.
+
+You can pass a rule of your own, for any kind of item. This one keeps pairs together: `cut_rule: (_, at) => at % 2 == 0`.
+
+## Speed
+Every boundary is scored once, and kept in five bytes along with the cut rule's answer. Two texts with 8 million characters between them and 200,000 changes take about 0.5 s, since a pass only looks again where something has changed. Scoring as much text that isn't ASCII takes about 2 s.
+
+A ready-made cut rule makes that about 1.3 times as long for English by characters, and up to about twice as long by tokens or for other scripts. Widening takes linear time, even in one very long word with many changes.
+
+A long run of repeated items can still take quadratic time, because a change tries all of the run each time that it or a neighbor changes. That's an accepted limit, with or without a cut rule, and even if the run is inside one word. It has been seen in two cases:
 - Many changes are in one run, and the score varies along it. A thousand changes among 500,000 equal items take about 5 s.
 - One change is in the run, and its neighbor takes in thousands of others, one at a time. With a run of 128,000 items and 32,000 such changes, that takes about 40 s.
 
 ## What's proved
-The proofs are for sequences of Int, with any scores. The code does nothing with an item but compare it. Their terms, such as "correct", "could slide" and a position's score, are defined in rules.stet and convert_rules.stet, which call none of the code.
+The proofs are for sequences of Int, with any scores and any cut rule. The code does nothing with an item but compare it. Their terms, such as "correct", "could slide" and a position's score, are defined in rules.stet and convert_rules.stet, which call none of the code.
 
 `tidy`:
 - It accepts every correct script, and refuses every other.
 - The tidied script turns the first sequence into exactly the second. None of its changes is empty, and no two touch.
-- No change could slide, between its neighbors, to a position that scores better, or to a later one that scores the same.
+- Every change is clean.
+- No change could slide, between its neighbors, to a clean position that scores better, or to a later one that scores the same.
 - No join or swallow is left to do.
-- A script of which all that is already true comes back as it is. So tidying again, with the same score and limit, changes nothing.
-- The function that joins two neighbors, or swallows their match, does so exactly when "What tidying does" says. A join that it makes never has an end that scores less than the worst end of the two.
-- The growth is exact and never negative. The number of changes never rises, and the growth is at most twice `swallow_up_to` for each one by which it falls. It's 0 if every boundary is natural.
-- It finishes and doesn't panic, as long as the same is true of the score. That's proved of the ready-made scores.
+- A script of which all that is already true comes back as it is. So tidying again, with the same score, limit and cut rule, changes nothing.
+- The function that joins two neighbors, or swallows their match, does so exactly when "What tidying does" says. A join that it makes never has an end that scores less than the worst end of the two, and it's clean if both were.
+- The growth is exact and never negative, and the number of changes never rises.
+- A script whose changes are all clean, as any is with no cut rule, is never widened. Its growth is at most twice `swallow_up_to` for each change that it loses, and is 0 if every boundary is natural.
+- It finishes and doesn't panic, as long as the same is true of the score and the cut rule. That's proved of the ready-made ones.
 
 The other calls, which also finish and don't panic:
 - `from_edits` accepts exactly the steps that turn the first sequence into the second. It returns a correct script, with one change for each step that removes or adds, in the same place.
@@ -97,9 +127,10 @@ The other calls, which also finish and don't panic:
 None of this covers running out of memory.
 
 ## What's only tested
-- Which tidy script comes out, where several could. That depends on the order of the passes, and on their joining and swallowing only by the function above. tests/model.tests compares it with a slow, plain version, on every script of up to five steps over two letters, and on long random ones.
+- Which tidy script comes out, where several could. That depends on the order of the passes, on their joining and swallowing only by the function above, and on widening no further than it must. tests/model.tests compares it with a slow, plain version, on every script of up to five steps over two letters, and on long random ones.
 - What the ready-made scores say: how they class a boundary, how the classes rank, and which are natural. Their exact numbers aren't fixed.
+- Which cuts the ready-made rules allow. tests/whole.tests compares them with a plain version that sees the whole text.
 - That `diff.items` gives a true account of its sequences.
 - The reason and the place that an `InvalidScript` gives.
-- The default for `swallow_up_to`, and that each boundary is scored only once.
+- The default for `swallow_up_to`, and that the score and the cut rule are asked only once for each boundary.
 - Speed. test/large.stet and test/chains.stet fail if their long scripts take quadratic time, and the times above were measured by hand.
