@@ -1,20 +1,22 @@
 # Notes
 
 ## Open questions
-- Does the accepted limit on long runs of repeated items still hold inside one word? The ticket for cut rules says that one very long word with many changes mustn't take quadratic time. Widening doesn't. But sliding can, if the word has a run of thousands of equal letters, as in `[+a+]aaa` many times and then `[+b+]a` many times. That takes about 0.6 s with 8,000 of each, with or without a cut rule. It's the second slow case in README.md, so it's left as accepted.
+- Should tidying twice with the same budget be allowed to swallow more? For now it isn't, since SPEC.md and rule 4 say that tidying again changes nothing, and the ticket for budgets doesn't lift that. But a second call has the whole budget again, so the first has to stop where a second would do nothing. That often leaves budget unspent, and sometimes all of it. With two matches that cost 2 each and a budget of 2, neither is swallowed, since a second call would have to swallow the other. If rule 4 needn't hold with a budget, tidying could simply swallow from the start until the budget runs out.
 
 ## Rules that must always hold
 1. The tidied script still turns the first sequence into exactly the second.
 2. Every correct script is accepted, and every incorrect one is refused.
 3. No change in a tidied script could slide to a clean position that scores better. Of clean positions that tie, it has the last. A change is clean if the cut rule allows its start and its finish in both sequences, so with no rule every change is.
-4. Tidying a tidied script, with the same score, cut rule and limit, changes nothing.
+4. Tidying a tidied script, with the same score, cut rule, limit and budget, changes nothing.
 5. The reported growth is exactly how many more items the script removes and adds.
 6. Tidying always finishes, whatever the score and the cut rule.
-7. Only the neighbors and matches that README.md describes are joined or swallowed, and a tidied script has none of them left.
+7. Only the neighbors and matches that README.md describes are joined or swallowed. A tidied script has none of them left, but for the matches that a budget leaves.
 8. `from_edits` and `from_diff` keep each change where its source put it. The pieces of a script spell out both sequences, with what a change removes before what it adds.
 9. A join never gives a change an end that scores less than the worst end of the two that it joined.
 10. Every change in a tidied script is clean.
 11. A script whose changes were all clean is never widened. So no slide, join or swallow turns clean changes into one that isn't.
+12. Swallowing never adds more than the budget. So with no cut rule, the growth is never more than the budget.
+13. A budget changes nothing if swallowing would cost no more than that without it.
 
 ## Other rules
 - A change that removes and adds nothing is accepted, and dropped. It's never widened, even where the cut rule forbids a cut.
@@ -28,6 +30,8 @@
 - The items before the first change and after the last are never swallowed, though widening may take them in.
 - A join may make a change that isn't clean if either of the two wasn't. Changes that touch are joined before anything asks whether they're clean.
 - All the changes that aren't clean are widened at once, before any of them slides, joins or swallows again.
+- A budget covers what's swallowed both before and after widening. If it's too small for that, the script is widened before anything is swallowed, so none of it goes on items that widening takes in for free.
+- Under a budget, a match is never swallowed ahead of an earlier one just because it's cheaper, unless the earlier one alone costs more than the whole budget.
 - In prose, an insertion or a removal with an end inside a word scores less than one with both ends between words, however good its other end. The same goes for an end inside a character, against two inside words.
 - A character is what Unicode calls a grapheme, such as a letter with its accents, or a flag.
 - The ready-made scores and cut rules look at most 16 Chars, tokens or lines from a boundary, and an empty token counts as one. So by characters they may cut the ninth or a later flag of an unbroken row, which comparing by graphemes avoids. Whole words may also allow a cut beside a grapheme of about that many Chars.
