@@ -16,6 +16,7 @@ part due
 part slide
 part merge
 part widen
+part budget
 part convert
 part rules
 part convert_rules
@@ -37,6 +38,9 @@ pub data Tidied { script: List<Change>, growth: Int }
 // `cut_rule(items, at)` says whether a change may start or finish just before `items[at]`. It's
 // called once for each boundary between two items, since the ends of a sequence may always be cut.
 // A change that can't slide to where the rule allows it is widened, whatever `swallow_up_to` is.
+//
+// `budget` is the most that swallowing may add to the growth in all. Widening isn't counted against
+// it. If it doesn't cover every match, some or all of it may go unspent.
 pub fn tidy<T: Equal>(
   before: [T],
   after: [T],
@@ -44,6 +48,7 @@ pub fn tidy<T: Equal>(
   score: fn([T], Size) -> Score,
   swallow_up_to: Size = 3,
   cut_rule: fn([T], Size) -> Bool = anywhere,
+  budget: Budget? = none,
 ) -> Tidied fails InvalidScript {
   spec given = Sequences { before, after }
   spec rated = given.scores(score, cut_rule)
@@ -51,7 +56,7 @@ pub fn tidy<T: Equal>(
 
   claim succeeds == given.is_correct(script)
   claim if succeeds { given.is_correct(result.script) }
-  claim if succeeds { given.is_tidy(rated, result.script, swallow_up_to) }
+  claim if succeeds and budget is none { given.is_tidy(rated, result.script, swallow_up_to) }
   claim if succeeds { rated.cuts.are_clean(result.script) }
   claim if succeeds and was_clean and given.is_tidy(rated, script, swallow_up_to) {
     result.script == script
@@ -77,14 +82,34 @@ pub fn tidy<T: Equal>(
   sequences.validate(script)
 
   scores = sequences.scores(score, cut_rule)
-  var tidied = sequences.settle(scores, script, swallow_up_to)
-
-  // Once is enough, since settling keeps clean changes clean.
-  if not tidied.all(change => scores.cuts.is_clean(change)) {
-    tidied = sequences.settle(scores, sequences.widened(scores.cuts, tidied), swallow_up_to)
+  tidied = if budget is some(most) {
+    sequences.tidy_within(scores, script, swallow_up_to, most)
+  } else {
+    sequences.settle_and_widen(scores, script, swallow_up_to).script
   }
 
-  Tidied { script: tidied, growth: sequences.length(tidied) - sequences.length(script) }
+  Tidied { script: tidied, growth: sequences.growth(script, tidied) }
+}
+
+// A tidy script, and how much of its growth came from swallowing.
+data Outcome { script: List<Change>, spent: Int }
+
+fn Sequences.settle_and_widen<T: Equal>(
+  self,
+  scores: Scores,
+  script: [Change],
+  swallow_up_to: Size,
+) -> Outcome {
+  settled = @settle(scores, script, swallow_up_to)
+  spent = @growth(script, settled)
+  if settled.all(change => scores.cuts.is_clean(change)) {
+    return Outcome { script: settled, spent }
+  }
+
+  // Once is enough, since settling keeps clean changes clean.
+  wide = @widened(scores.cuts, settled)
+  resettled = @settle(scores, wide, swallow_up_to)
+  Outcome { script: resettled, spent: spent + @growth(wide, resettled) }
 }
 
 // Improves a script until that changes nothing, since one improvement can make room for another.

@@ -61,6 +61,12 @@ fn Sequences.length<T: Equal>(self, script: [Change]) -> Int {
   total
 }
 
+fn Sequences.growth<T: Equal>(self, script: [Change], next: [Change]) -> Int {
+  proved require @is_correct(script) and @is_correct(next)
+
+  @length(next) - @length(script)
+}
+
 data Sequences<T> { before: [T], after: [T] }
 
 fn Sequences.end(self) -> Position { Position { before: @before.size, after: @after.size } }

@@ -6,7 +6,17 @@ import ./cases { Case, arbitrary_rule, arbitrary_score, shifted, stepped }
 
 data Model { case: Case, values: List<Score>, limit: Size, answers: List<Bool> = [true] }
 
-fn Model.tidied(self, given: [Change]) -> List<Change> {
+// A match that was swallowed, by its place in the first sequence.
+data Swallow { start: Size, end: Size }
+
+data Run { script: List<Change>, swallows: List<Swallow> }
+
+fn cost(swallows: [Swallow]) -> Int { swallows.sum(swallow => 2 * (swallow.end - swallow.start)) }
+
+fn Model.tidied(self, given: [Change]) -> List<Change> { @run(given).script }
+
+fn Model.run(self, given: [Change]) -> Run {
+  var swallows = List<Swallow>()
   script = given.filter(change => change.start != change.end)
   outcomes = [
     merged(script, (first, second) => if first.end == second.start {
@@ -16,15 +26,34 @@ fn Model.tidied(self, given: [Change]) -> List<Change> {
     }),
     @slid(script),
     merged(script, (first, second) => @joined(first, second)),
-    merged(script, (first, second) => @swallowed(first, second)),
+    merged(script, (first, second) => {
+      both = try @swallowed(first, second)
+      swallows.push(Swallow { start: first.end.before, end: second.start.before })
+      both
+    }),
     @widened(script),
   ]
 
-  if outcomes.first_where(outcome => outcome != script) is some(next) {
-    @tidied(next)
-  } else {
-    script
-  }
+  pass = outcomes.find_where(outcome => outcome != script) else return Run { script, swallows: [] }
+  rest = @run(outcomes[pass])
+  if pass == swallowing { Run { ..rest, swallows: swallows + rest.swallows } } else { rest }
+}
+
+// Which of those passes swallows.
+const swallowing = 3
+
+fn Model.tidied_within(self, given: [Change], budget: Int) -> List<Change> {
+  unlimited = @run(given)
+  if cost(unlimited.swallows) <= budget { return unlimited.script }
+
+  var thrifty = copy self
+  while 2 * thrifty.limit > budget { thrifty.limit -= 1 }
+  affordable = thrifty.run(given)
+  if cost(affordable.swallows) <= budget { return affordable.script }
+
+  plain = Model { ..self, limit: 0 }.tidied(given)
+  full = thrifty.run(plain)
+  if cost(full.swallows) <= budget { full.script } else { plain }
 }
 
 // Merges the first pair of neighbors that `rule` allows, until it allows none.
@@ -206,5 +235,40 @@ test "tidying agrees with the model on long scripts and any cut rule" (seed: u64
     case = cases.draw(edit rng)
     values = cases.draw_values(edit rng)
     expect_agreement_with_rule(case, values, rng.below(5), cases.draw_answers(edit rng))
+  }
+}
+
+fn Model.expect_agreement_within(self, budget: Size) {
+  tidied = readable.tidy(
+    @case.before,
+    @case.after,
+    @case.script,
+    (items, at) => arbitrary_score(items, at, @values),
+    @limit,
+    (items, at) => arbitrary_rule(items, at, @answers),
+    budget,
+  )
+  expect tidied.script == @tidied_within(@case.script, budget)
+}
+
+test "with a budget, tidying agrees with the model on every script of up to five steps" {
+  for size in 0..=5 {
+    for case in cases.all_of_size(size) {
+      Model { case, values: [0], limit: 1 }.expect_agreement_within(2)
+      Model { case, values: [0], limit: 2, answers: [true, false] }.expect_agreement_within(1)
+    }
+  }
+}
+
+test "tidying agrees with the model on long scripts and any budget" (seed: u64) {
+  var rng = random.new(seed)
+  for _ in 0..3 {
+    case = cases.draw(edit rng)
+    values = cases.draw_values(edit rng)
+    answers: List<Bool> = if rng.below(2) == 0 { [true] } else { cases.draw_answers(edit rng) }
+    model = Model { case, values, limit: rng.below(5), answers }
+
+    // Most budgets are too small, and some are just enough.
+    model.expect_agreement_within(rng.below(cost(model.run(case.script).swallows) + 3))
   }
 }

@@ -1,7 +1,7 @@
 // Tries the rules of NOTES.md on generated scripts and scores, without any of the package's
 // helpers.
 import random
-import readable { Change, Score }
+import readable { Budget, Change, Score }
 import ./cases { Case, Letter, arbitrary_rule, arbitrary_score }
 
 fn Case.applied(self, script: [Change]) -> List<Letter> {
@@ -106,6 +106,7 @@ fn Case.tidied(
   values: [Score],
   limit: Size,
   answers: [Bool],
+  budget: Budget? = none,
 ) -> readable.Tidied {
   readable.tidy(
     @before,
@@ -114,6 +115,7 @@ fn Case.tidied(
     (items, at) => arbitrary_score(items, at, values),
     limit,
     (items, at) => arbitrary_rule(items, at, answers),
+    budget,
   )
 }
 
@@ -153,4 +155,37 @@ test "a script whose changes are all clean is never widened" (seed: u64) {
     cut_rule: (_, at) => allowed.has(at),
   )
   expect tidied.growth == 0
+}
+
+test "with no cut rule, the growth is within the budget, and enough changes nothing" (seed: u64) {
+  var rng = random.new(seed)
+  case = cases.draw(edit rng)
+  values = cases.draw_values(edit rng)
+  limit = rng.below(5)
+  unlimited = case.tidied(case.script, values, limit, [true])
+
+  for budget in 0..=unlimited.growth + 1 {
+    tidied = case.tidied(case.script, values, limit, [true], budget)
+    expect tidied.growth <= budget
+    expect (tidied == unlimited) == (budget >= unlimited.growth)
+    case.expect_best_positions(tidied.script, values)
+  }
+}
+
+test "with any budget, the script is correct and clean, and stays as it is" (seed: u64) {
+  var rng = random.new(seed)
+  case = cases.draw(edit rng)
+  values = cases.draw_values(edit rng)
+  limit = rng.below(5)
+  for answers in [List.filled(1, true), cases.draw_answers(edit rng)] {
+    for budget in 0..20 {
+      tidied = case.tidied(case.script, values, limit, answers, budget)
+      expect case.applied(tidied.script) == case.after
+      expect tidied.growth == edit_count(tidied.script) - edit_count(case.script)
+      for change in tidied.script { expect case.is_clean(change, answers) }
+
+      again = case.tidied(tidied.script, values, limit, answers, budget)
+      expect again.script == tidied.script and again.growth == 0
+    }
+  }
 }

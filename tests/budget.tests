@@ -1,0 +1,82 @@
+// Tidying with a budget for swallowing.
+import readable { Budget }
+import readable/prose
+import ./marks
+
+fn within(budget: Budget, marked: Str, swallow_up_to: Size = 3) -> (Text, Int) {
+  example = marks.parse(marked)
+  result = readable.tidy(
+    example.before,
+    example.after,
+    example.script,
+    prose.by_char,
+    swallow_up_to,
+    budget: budget,
+  )
+  (example.marked(result.script), result.growth)
+}
+
+fn whole_words_within(budget: Budget, marked: Str) -> (Text, Int) {
+  example = marks.parse(marked)
+  result = readable.tidy(
+    example.before,
+    example.after,
+    example.script,
+    prose.by_char,
+    cut_rule: prose.whole_words_by_char,
+    budget: budget,
+  )
+  (example.marked(result.script), result.growth)
+}
+
+// Swallowing costs 2 in the first pair, and 6 in the second.
+const fox = "A [qu]<t>i[ck]<red> fox."
+const tidy_fox = "A [quick]<tired> fox."
+const pay = "Pay <$150 or >$15<, whichever is less>."
+const tidy_pay = "Pay [$15]<$150 or $15, whichever is less>."
+
+test "a match is swallowed only if the budget covers it" {
+  expect within(each(2, 100, Int.max_value()), fox) == (tidy_fox, 2)
+  expect within(each(0, 1), fox) == (fox, 0)
+}
+
+test "a budget that's just enough swallows every match" {
+  expect within(4, "{fox} {fox}") == ("{tidy_fox} {tidy_fox}", 4)
+  expect within(8, "{pay} {fox}") == ("{tidy_pay} {tidy_fox}", 8)
+}
+
+test "a match that alone costs more than the budget doesn't stand in the way of others" {
+  expect within(5, "{pay} {fox}") == ("{pay} {tidy_fox}", 2)
+}
+
+test "the limit still applies to each match" {
+  expect within(100, "{pay} {fox}", swallow_up_to: 2) == ("{pay} {tidy_fox}", 2)
+}
+
+test "sliding and joining cost nothing" {
+  expect within(0, "We ate. We l<augh>e<d. We le>ft.") == ("We ate. <We laughed. >We left.", 0)
+}
+
+test "widening isn't counted against the budget, or held back by it" {
+  marked = "The ca[t]<r> st[e]<o>ps."
+  expect whole_words_within(0, marked) == ("The [cat]<car> [steps]<stops>.", 12)
+  expect whole_words_within(2, marked) == ("The [cat steps]<car stops>.", 14)
+}
+
+test "one budget covers what's swallowed before widening and after it" {
+  marked = "The ca[t]<r> st[e]<o>ps. A [red]<old> [hen]<fox>."
+  expect whole_words_within(4, marked) == ("The [cat steps]<car stops>. A [red hen]<old fox>.", 16)
+  expect whole_words_within(2, marked)
+    == ("The [cat]<car> [steps]<stops>. A [red]<old> [hen]<fox>.", 12)
+}
+
+test "a budget that's too small isn't spent on what widening takes in" {
+  expect whole_words_within(2, "{fox} The ca[t]<r> st[e]<o>ps.")
+    == ("{tidy_fox} The [cat steps]<car stops>.", 16)
+}
+
+// Whichever match were swallowed, a second call could afford the other.
+test "nothing is swallowed if tidying again would then swallow the rest" {
+  expect within(each(2, 3), "{fox} {fox}") == ("{fox} {fox}", 0)
+  expect within(each(6, 7), "{pay} {fox}") == ("{pay} {fox}", 0)
+}
