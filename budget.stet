@@ -20,11 +20,18 @@ fn Sequences.tidy_within<T: Equal>(
 
   // Widening is free, and may take in some of those matches, so what's left may fit after all.
   plain = @settle_and_widen(scores, script, 0).script
-  @spend(scores, plain, limit, budget)
+  proposed = @spend(scores, plain, limit, budget)
+
+  // Tidying again has to change nothing. `spend` nearly always sees to that by itself.
+  if proposed == plain or @spend(scores, proposed, limit, budget) == proposed {
+    proposed
+  } else {
+    plain
+  }
 }
 
-// Swallows every match of a clean script if the budget covers that, and otherwise none. If it left
-// only what the budget covers, tidying again would swallow that too.
+// Swallows every match of a clean script if the budget covers that, and otherwise some of the
+// first.
 fn Sequences.spend<T: Equal>(
   self,
   scores: Scores,
@@ -32,6 +39,30 @@ fn Sequences.spend<T: Equal>(
   limit: Size,
   budget: Budget,
 ) -> List<Change> {
-  full = @settle(scores, script, limit)
-  if @growth(script, full) <= budget { full } else { script }
+  full = @settle(scores, script, @everywhere(limit))
+  cost = @growth(script, full.script)
+  if cost <= budget { return full.script }
+
+  // To spend all that it can would leave a second call to spend more. So the items to swallow are
+  // counted off from the end, in lots that are just too many for the budget, and only the odd ones
+  // at the start are swallowed. A second call finds the same lots, and no odd match to swallow.
+  lot = budget / 2 + 1
+  until = stopping_place(full.swallowed, (cost / 2) % lot)
+  partial = @settle(scores, script, Scope { limit, until }).script
+
+  // The matches that are left can change how the rest slides and joins, and so what it costs.
+  if @growth(script, partial) <= budget { partial } else { script }
+}
+
+// Where the earliest matches end that have at most `items` items between them.
+fn stopping_place(swallowed: [Swallow], items: Size) -> Size {
+  var left = items, until: Size = 0
+  for swallow in swallowed.sorted_by(swallow => swallow.end) {
+    if swallow.size > left { break }
+
+    left -= swallow.size
+    until = swallow.end
+  }
+
+  until
 }

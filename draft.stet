@@ -7,11 +7,19 @@ part of readable
 // gets the result and the earlier is left vacant, which an empty change marks. `disturbed` lists
 // the places whose change or whose neighbors have been edited, and may list some that have no
 // change.
-type Draft { changes: List<Change>, links: List<Link>, disturbed: List<Int> = [] }
+type Draft {
+  changes: List<Change>,
+  links: List<Link>,
+  disturbed: List<Int> = [],
+  swallowed: List<Swallow> = [],
+}
   claim is_linked(@changes, @links)
 
 // The nearest places that aren't vacant. They're -1 and the number of places if there are none.
 data Link { previous: Int, next: Int }
+
+// A match that was swallowed: how many items it had, and where it ended in the first sequence.
+data Swallow { size: Size, end: Size }
 
 // A change and its neighbors, which is all that decides whether it can be improved.
 data Site { earlier: Change?, change: Change, later: Change? }

@@ -6,8 +6,14 @@ part of readable
 // - `:touching` have nothing between them.
 // - `:reachable` would touch if one of them slid, and would then have no worse an end, and be clean
 //   if both were.
-// - `:around_stray` are separated by a coincidental match, of at most that many items.
-type Neighbors = touching | reachable | around_stray(Size)
+// - `:around_stray` are separated by a coincidental match that's in scope.
+type Neighbors = touching | reachable | around_stray(Scope)
+
+// Only a match of at most `limit` items may be swallowed, and only if it ends no later than `until`
+// in the first sequence.
+data Scope { limit: Size, until: Size }
+
+fn Sequences.everywhere(self, limit: Size) -> Scope { Scope { limit, until: @before.size } }
 
 // Drops the changes that do nothing, and merges those that touch. A diff has a change for each
 // item, so this leaves far fewer to keep track of.
@@ -78,6 +84,11 @@ fn Sequences.merge_all<T: Equal>(
     earlier = site.earlier else continue
     both = @merge(scores, earlier, site.change, kind) else continue
 
+    if kind is :around_stray(_) {
+      end = site.change.start.before
+      draft.swallowed.push(Swallow { size: end - earlier.end.before, end })
+    }
+
     draft.put_merged(place, both)
     pending.extend([draft.links[place].next, place])
   }
@@ -119,7 +130,7 @@ fn Sequences.merge<T: Equal>(
   match kind {
     :touching => if first.end == second.start { first.through(second) } else { none }
     :reachable => @join_by_sliding(scores, first, second)
-    :around_stray(limit) => if scores.is_stray_between(first, second, limit) {
+    :around_stray(scope) => if scores.is_stray_between(first, second, scope) {
       first.through(second)
     } else {
       none
@@ -129,9 +140,11 @@ fn Sequences.merge<T: Equal>(
 
 // Whether the match between two changes looks like a coincidence, and not like something that the
 // author meant to keep.
-fn Scores.is_stray_between(self, first: Change, second: Change, limit: Size) -> Bool {
+fn Scores.is_stray_between(self, first: Change, second: Change, scope: Scope) -> Bool {
+  if second.start.before > scope.until { return false }
+
   gap = second.start.before - first.end.before
-  is_tiny = gap <= limit and gap <= first.longer_side() and gap <= second.longer_side()
+  is_tiny = gap <= scope.limit and gap <= first.longer_side() and gap <= second.longer_side()
   is_natural = is_natural_span(@before, first.end.before, second.start.before)
     and is_natural_span(@after, first.end.after, second.start.after)
 
@@ -201,6 +214,7 @@ spec fn Sequences.may_merge<T: Equal>(
   match kind {
     :touching => first.end == second.start
     :reachable => @may_join(scores, first, second)
-    :around_stray(limit) => scores.may_swallow(first, second, limit)
+    :around_stray(scope) =>
+      second.start.before <= scope.until and scores.may_swallow(first, second, scope.limit)
   }
 }

@@ -40,7 +40,8 @@ pub data Tidied { script: List<Change>, growth: Int }
 // A change that can't slide to where the rule allows it is widened, whatever `swallow_up_to` is.
 //
 // `budget` is the most that swallowing may add to the growth in all. Widening isn't counted against
-// it. If it doesn't cover every match, some or all of it may go unspent.
+// it. If it doesn't cover every match, earlier ones come first, and some or all of it may go
+// unspent.
 pub fn tidy<T: Equal>(
   before: [T],
   after: [T],
@@ -100,7 +101,8 @@ fn Sequences.settle_and_widen<T: Equal>(
   script: [Change],
   swallow_up_to: Size,
 ) -> Outcome {
-  settled = @settle(scores, script, swallow_up_to)
+  scope = @everywhere(swallow_up_to)
+  settled = @settle(scores, script, scope).script
   spent = @growth(script, settled)
   if settled.all(change => scores.cuts.is_clean(change)) {
     return Outcome { script: settled, spent }
@@ -108,52 +110,49 @@ fn Sequences.settle_and_widen<T: Equal>(
 
   // Once is enough, since settling keeps clean changes clean.
   wide = @widened(scores.cuts, settled)
-  resettled = @settle(scores, wide, swallow_up_to)
+  resettled = @settle(scores, wide, scope).script
   Outcome { script: resettled, spent: spent + @growth(wide, resettled) }
 }
 
+data Settled { script: List<Change>, swallowed: List<Swallow> }
+
 // Improves a script until that changes nothing, since one improvement can make room for another.
-fn Sequences.settle<T: Equal>(
-  self,
-  scores: Scores,
-  script: [Change],
-  swallow_up_to: Size,
-) -> List<Change> {
+fn Sequences.settle<T: Equal>(self, scores: Scores, script: [Change], scope: Scope) -> Settled {
   proved require @is_correct(script) and @is_covered_by(scores)
-  claim @is_correct(result) and @is_tidy(scores, result, swallow_up_to)
-  claim if @is_tidy(scores, script, swallow_up_to) { result == script }
-  claim scores.cuts.stay_clean(script, result)
-  claim result.size <= script.size
+  claim @is_correct(result.script) and @is_tidy_in(scores, result.script, scope)
+  claim if @is_tidy_in(scores, script, scope) { result.script == script }
+  claim scores.cuts.stay_clean(script, result.script)
+  claim result.script.size <= script.size
     and 0
-      <= edited_items(result) - edited_items(script)
-      <= scores.swallow_cost(swallow_up_to) * (script.size - result.size)
+      <= edited_items(result.script) - edited_items(script)
+      <= scores.swallow_cost(scope.limit) * (script.size - result.script.size)
   claim terminates
 
   var draft = Draft(@compacted(script))
   var due = Due.everywhere(draft.changes.size)
   spec first = draft
-  prove if @is_tidy(scores, script, swallow_up_to) { @is_finished(scores, first, swallow_up_to) }
+  prove if @is_tidy_in(scores, script, scope) { @is_finished(scores, first, scope) }
 
-  while @improve(scores, edit draft, edit due, swallow_up_to) {
+  while @improve(scores, edit draft, edit due, scope) {
     // This is why the passes can skip places, and still leave nothing to do.
-    invariant @is_tracked(scores, draft, due, swallow_up_to)
-    invariant if @is_finished(scores, first, swallow_up_to) { draft == first }
+    invariant @is_tracked(scores, draft, due, scope)
+    invariant if @is_finished(scores, first, scope) { draft == first }
     invariant scores.cuts.stay_clean(script, draft.changes)
     decreases (live_count(draft.changes), scores.total_slack(draft.changes))
 
     due.take_disturbed(edit draft)
   }
 
-  proof finished_is_tidy(self, scores, draft, swallow_up_to)
-  proof growth_by_size(script, draft, scores.swallow_cost(swallow_up_to))
+  proof finished_is_tidy(self, scores, draft, scope)
+  proof growth_by_size(script, draft, scores.swallow_cost(scope.limit))
 
   // A tidy script was never edited, so it has no vacant place to leave out.
-  prove if @is_tidy(scores, script, swallow_up_to) { draft.changes == script }
+  prove if @is_tidy_in(scores, script, scope) { draft.changes == script }
   prove if are_apart(draft.changes) { draft.script() == draft.changes } by {
     filter_all(draft.changes, change => not change.is_empty())
   }
 
-  draft.script()
+  Settled { script: draft.script(), swallowed: draft.swallowed }
 }
 
 // Runs the passes until one changes the draft, and returns false if none does.
@@ -162,12 +161,12 @@ fn Sequences.improve<T: Equal>(
   scores: Scores,
   edit draft: Draft,
   edit due: Due,
-  swallow_up_to: Size,
+  scope: Scope,
 ) -> Bool {
   proved require @is_sound(draft) and draft.disturbed.is_empty() and @is_covered_by(scores)
-  proved require @is_tracked(scores, draft, due, swallow_up_to)
-  claim @is_sound(draft) and @is_tracked(scores, draft, due, swallow_up_to)
-  claim only_grew(old draft.changes, draft.changes, scores.swallow_cost(swallow_up_to))
+  proved require @is_tracked(scores, draft, due, scope)
+  claim @is_sound(draft) and @is_tracked(scores, draft, due, scope)
+  claim only_grew(old draft.changes, draft.changes, scores.swallow_cost(scope.limit))
   claim scores.cuts.stay_clean(old draft.changes, draft.changes)
   claim if result {
     scores.is_progress(old draft.changes, draft.changes)
@@ -175,7 +174,7 @@ fn Sequences.improve<T: Equal>(
     draft == old draft
   }
 
-  claim result != @is_finished(scores, old draft, swallow_up_to)
+  claim result != @is_finished(scores, old draft, scope)
 
   @merge_all(scores, edit draft, drain(edit due.touch), :touching)
   if not draft.disturbed.is_empty() { return true }
@@ -187,6 +186,6 @@ fn Sequences.improve<T: Equal>(
   if not draft.disturbed.is_empty() { return true }
 
   // This comes last, because it's the only pass that makes the script longer.
-  @merge_all(scores, edit draft, drain(edit due.swallow), :around_stray(swallow_up_to))
+  @merge_all(scores, edit draft, drain(edit due.swallow), :around_stray(scope))
   not draft.disturbed.is_empty()
 }

@@ -41,7 +41,7 @@ spec fn live_count(script: [Change]) -> Int { script.count(change => change.star
 
 // The most that one merge can add to a script.
 spec fn Scores.merge_cost(self, kind: Neighbors) -> Int {
-  if kind is :around_stray(limit) { @swallow_cost(limit) } else { 0 }
+  if kind is :around_stray(scope) { @swallow_cost(scope.limit) } else { 0 }
 }
 
 spec fn Scores.swallow_cost(self, limit: Int) -> Int {

@@ -53,13 +53,29 @@ spec fn Sequences.is_apart_at<T: Equal>(
   }
 }
 
+// Like `is_tidy`, but a match that's out of scope may be left.
+spec fn Sequences.is_tidy_in<T: Equal>(
+  self,
+  scores: Scores,
+  script: [Change],
+  scope: Scope,
+) -> Bool {
+  are_apart(script)
+    and @are_best_placed(scores, script)
+    and (every i in 1..script.size { not @may_join(scores, script[i - 1], script[i]) })
+    and every i in 1..script.size {
+      script[i].start.before > scope.until
+        or not scores.may_swallow(script[i - 1], script[i], scope.limit)
+    }
+}
+
 // Whether no pass has anything to do.
-spec fn Sequences.is_finished<T: Equal>(self, scores: Scores, draft: Draft, limit: Size) -> Bool {
+spec fn Sequences.is_finished<T: Equal>(self, scores: Scores, draft: Draft, scope: Scope) -> Bool {
   every place in 0..draft.changes.size {
     @is_apart_at(scores, draft, place, :touching)
       and @is_best_at(scores, draft, place)
       and @is_apart_at(scores, draft, place, :reachable)
-      and @is_apart_at(scores, draft, place, :around_stray(limit))
+      and @is_apart_at(scores, draft, place, :around_stray(scope))
   }
 }
 
@@ -69,14 +85,14 @@ spec fn Sequences.is_tracked<T: Equal>(
   scores: Scores,
   draft: Draft,
   due: Due,
-  limit: Size,
+  scope: Scope,
 ) -> Bool {
   every place in 0..draft.changes.size {
     draft.disturbed.has(place)
       or ((due.touch.has(place) or @is_apart_at(scores, draft, place, :touching))
         and (due.slide.has(place) or @is_best_at(scores, draft, place))
         and (due.join.has(place) or @is_apart_at(scores, draft, place, :reachable))
-        and (due.swallow.has(place) or @is_apart_at(scores, draft, place, :around_stray(limit))))
+        and (due.swallow.has(place) or @is_apart_at(scores, draft, place, :around_stray(scope))))
   }
 }
 
@@ -95,10 +111,10 @@ proof fn finished_is_tidy<T: Equal>(
   sequences: Sequences<T>,
   scores: Scores,
   draft: Draft,
-  limit: Size,
+  scope: Scope,
 ) {
-  require sequences.is_sound(draft) and sequences.is_finished(scores, draft, limit)
-  claim sequences.is_correct(draft.script()) and sequences.is_tidy(scores, draft.script(), limit)
+  require sequences.is_sound(draft) and sequences.is_finished(scores, draft, scope)
+  claim sequences.is_correct(draft.script()) and sequences.is_tidy_in(scores, draft.script(), scope)
 
   spec places = taken_places(draft.changes, draft.changes.size)
   spec script = draft.script()

@@ -1,4 +1,5 @@
 // Tidying with a budget for swallowing.
+import random
 import readable { Budget }
 import readable/prose
 import ./marks
@@ -79,4 +80,61 @@ test "a budget that's too small isn't spent on what widening takes in" {
 test "nothing is swallowed if tidying again would then swallow the rest" {
   expect within(each(2, 3), "{fox} {fox}") == ("{fox} {fox}", 0)
   expect within(each(6, 7), "{pay} {fox}") == ("{pay} {fox}", 0)
+}
+
+test "earlier matches come first" {
+  expect within(2, "{fox} {fox} {fox}") == ("{tidy_fox} {fox} {fox}", 2)
+  expect within(6, "{pay} {fox} {pay}") == ("{tidy_pay} {fox} {pay}", 6)
+  expect within(2, "{pay} {fox} {fox} {pay} {fox}") == ("{pay} {tidy_fox} {fox} {pay} {fox}", 2)
+}
+
+test "a cheaper match doesn't go ahead of an earlier one that the budget covers" {
+  expect within(6, "{pay} {fox} {fox}") == ("{pay} {fox} {fox}", 0)
+}
+
+test "swallowing can stop partway along a row of stray letters" {
+  expect within(4, "[a]<b>x".repeat(6)) == ("[axaxa]<bxbxb>x[a]<b>x[a]<b>x[a]<b>x", 4)
+}
+
+test "of separate matches, those that are swallowed are the first that the budget covers" (
+  seed: u64,
+) {
+  var rng = random.new(seed)
+  sentences = List.filled_by(rng.below(20), _ => if rng.below(3) == 0 {
+    (pay, tidy_pay, 6)
+  } else {
+    (fox, tidy_fox, 2)
+  })
+
+  budget = rng.below(30)
+  (tidied, growth) = within(budget, sentences.map(sentence => sentence.0).join(" "))
+  expect growth <= budget
+
+  var expected = List<Str>(), left = growth
+  for (marked, swallowed, cost) in sentences {
+    if left > 0 and cost <= budget {
+      expected.push(swallowed)
+      left -= cost
+    } else {
+      expected.push(marked)
+    }
+  }
+
+  expect tidied == expected.join(" ")
+  expect within(budget, tidied) == (tidied, 0)
+}
+
+fn expect_unchanged_with_flat_score(budget: Budget, marked: Str) {
+  example = marks.parse(marked)
+  result = readable.tidy(example.before, example.after, example.script, (_, _) => 0, budget: budget)
+  expect example.marked(result.script) == marked
+}
+
+// A search found these. In each, stopping early changes how the rest slides and joins.
+test "nothing is swallowed if stopping early would still cost too much" {
+  expect_unchanged_with_flat_score(4, "ab[ba]<ba>a[b]<a>bba[b]<a>b<a>ba<a>b[ba]<a>")
+}
+
+test "nothing is swallowed if stopping early would leave a second call something to do" {
+  expect_unchanged_with_flat_score(2, "[a]<aa>b[b]<a>a[b]a<b>")
 }

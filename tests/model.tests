@@ -4,7 +4,13 @@ import random
 import readable { Change, Position, Score }
 import ./cases { Case, arbitrary_rule, arbitrary_score, shifted, stepped }
 
-data Model { case: Case, values: List<Score>, limit: Size, answers: List<Bool> = [true] }
+data Model {
+  case: Case,
+  values: List<Score>,
+  limit: Size,
+  answers: List<Bool> = [true],
+  until: Size? = none,
+}
 
 // A match that was swallowed, by its place in the first sequence.
 data Swallow { start: Size, end: Size }
@@ -52,8 +58,25 @@ fn Model.tidied_within(self, given: [Change], budget: Int) -> List<Change> {
   if cost(affordable.swallows) <= budget { return affordable.script }
 
   plain = Model { ..self, limit: 0 }.tidied(given)
-  full = thrifty.run(plain)
-  if cost(full.swallows) <= budget { full.script } else { plain }
+  once = thrifty.rationed(plain, budget)
+  if thrifty.rationed(once, budget) == once { once } else { plain }
+}
+
+fn Model.rationed(self, script: [Change], budget: Int) -> List<Change> {
+  full = @run(script)
+  if cost(full.swallows) <= budget { return full.script }
+
+  // A lot is the fewest items that cost more than the budget.
+  var lot = 0, odd = cost(full.swallows)
+  while lot <= budget { lot += 2 }
+  while odd >= lot { odd -= lot }
+
+  until = full.swallows
+    .map(swallow => swallow.end)
+    .filter(end => cost(full.swallows.filter(swallow => swallow.end <= end)) <= odd)
+    .max()
+  partial = Model { ..self, until: until else 0 }.run(script)
+  if cost(partial.swallows) <= budget { partial.script } else { copy script }
 }
 
 // Merges the first pair of neighbors that `rule` allows, until it allows none.
@@ -122,6 +145,7 @@ fn Model.may_move(self, change: Change, shift: Int) -> Bool {
 fn Model.swallowed(self, first: Change, second: Change) -> Change? {
   kept = second.start.before - first.end.before
   if kept > @limit { return none }
+  if @until is some(until) and second.start.before > until { return none }
   for change in [first, second] {
     (removed, added) = sizes(change)
     if @is_spared(change) or (kept > removed and kept > added) { return none }
