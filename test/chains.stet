@@ -10,6 +10,7 @@ const count = 50_000
 const time_limit = 5s
 
 type Problem = too_slow(Text) | wrong_text(Text)
+type Setting = plain | whole_words | budget
 
 // Two texts, and the steps that turn the first into the second.
 data Example { before: List<Char> = [], after: List<Char> = [], edits: List<Edit> = [] }
@@ -34,19 +35,20 @@ fn parse(marked: Str) -> Example {
 }
 
 // Tidies a script in which each of `parts` is repeated many times, before the next one starts.
-// It does so with no cut rule, and then with whole words.
+// It does so with no cut rule, with whole words, and with a budget that's often too small.
 fn check(parts: [Str], opening: Str = "", closing: Str = "") {
   name = parts.join(" and then ")
   middle = parts.map(repeated => repeated.repeat(count)).join("")
   Example { before, after, edits } = parse("{opening}{middle}{closing}")
   script = readable.from_edits(before, after, edits)
 
-  for has_rule in [false, true] {
+  for setting in Setting.all {
     start = Clock.monotonic()
-    tidied = if has_rule {
-      readable.tidy(before, after, script, prose.by_char, cut_rule: prose.whole_words_by_char)
-    } else {
-      readable.tidy(before, after, script, prose.by_char)
+    tidied = match setting {
+      :plain => readable.tidy(before, after, script, prose.by_char)
+      :whole_words =>
+        readable.tidy(before, after, script, prose.by_char, cut_rule: prose.whole_words_by_char)
+      :budget => readable.tidy(before, after, script, prose.by_char, budget: count)
     }
 
     if Clock.monotonic() - start > time_limit { fail Problem.too_slow(name) }

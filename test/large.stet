@@ -48,6 +48,19 @@ fn check_words(name: Str, text: Str, replacement: Char, expected_changes: Size) 
   )
 }
 
+// Every sentence has two changes, with a match between them that costs 2 to swallow.
+fn check_budget(name: Str, budget: Size, expected_changes: Size) {
+  before = many("A quick fox. ").char_list()
+  after = many("A tired fox. ").char_list()
+  steps = repeated([:keep(2), :remove(2), :add(1), :keep(1), :remove(2), :add(3), :keep(6)])
+  script = readable.from_edits(before, after, steps)
+  check(
+    name,
+    expected_changes,
+    () => readable.tidy(before, after, script, prose.by_char, budget: budget),
+  )
+}
+
 fn many(text: Str) -> Text { text.repeat(count) }
 
 fn repeated(edits: [Edit]) -> List<Edit> {
@@ -90,6 +103,10 @@ fn main() {
   check_words("one long word", "abcdefghij", 'x', 1)
   check_words("one long amount", "125,000,", '7', 1)
   check_words("one long Chinese word", "她去了商店买面包", '他', 1)
+
+  check_budget("no budget to spend", 0, 2 * count)
+  check_budget("a budget for half", count, 2 * count - (count / 2 - 1))
+  check_budget("a budget for all", 2 * count, count)
 
   before = List<Str>.filled(3 * count, "")
   after = List<Str>.filled(2 * count, "")
