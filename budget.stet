@@ -13,6 +13,19 @@ fn Sequences.tidy_within<T: Equal>(
   swallow_up_to: Size,
   budget: Budget,
 ) -> List<Change> {
+  proved require @is_correct(script) and @is_covered_by(scores)
+  spec affordable = min(swallow_up_to, budget / 2)
+  claim @is_tidied_from(scores, script, result, swallow_up_to)
+  claim @swallowing_cost(scores, script, result, affordable, budget) <= budget
+
+  // These two are why tidying again changes nothing.
+  claim @is_at_rest(scores, result, affordable, budget)
+  claim if scores.cuts.are_clean(script) and @is_at_rest(scores, script, affordable, budget) {
+    result == script
+  }
+
+  claim terminates
+
   // A match that alone costs more than the budget is passed over.
   limit = min(swallow_up_to, budget / 2)
   full = @settle_and_widen(scores, script, limit)
@@ -21,6 +34,8 @@ fn Sequences.tidy_within<T: Equal>(
   // Widening is free, and may take in some of those matches, so what's left may fit after all.
   plain = @settle_and_widen(scores, script, 0).script
   proposed = @spend(scores, plain, limit, budget)
+  prove edited_items(plain) == edited_items(script) + @widening_cost(scores, script, 0)
+  prove if scores.cuts.are_clean(script) and @is_tidy(scores, script, 0) { plain == script }
 
   // Tidying again has to change nothing. `spend` nearly always sees to that by itself.
   if proposed == plain or @spend(scores, proposed, limit, budget) == proposed {
@@ -39,6 +54,18 @@ fn Sequences.spend<T: Equal>(
   limit: Size,
   budget: Budget,
 ) -> List<Change> {
+  proved require @is_correct(script) and @is_covered_by(scores)
+  spec unlimited = @settle(scores, script, @everywhere(limit)).script
+  claim @is_correct(result)
+  claim if @is_tidy(scores, script, limit) { result == script }
+  claim if scores.cuts.are_clean(script) and @is_tidy(scores, script, 0) {
+    @is_tidied_from(scores, script, result, limit)
+  }
+
+  claim edited_items(result) - edited_items(script) <= budget
+  claim if edited_items(unlimited) - edited_items(script) <= budget { result == unlimited }
+  claim terminates
+
   full = @settle(scores, script, @everywhere(limit))
   cost = @growth(script, full.script)
   if cost <= budget { return full.script }

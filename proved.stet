@@ -9,7 +9,7 @@ must be proved
 
 import ./indented
 import ./prose
-import ./readable { Change, Score }
+import ./readable { Budget, Change, Score }
 
 // Stands for any score and any cut rule at all, by looking their answers up in arbitrary tables.
 pub data Tables {
@@ -34,6 +34,7 @@ pub fn tidy_with(
   script: [Change],
   tables: Tables,
   limit: Size,
+  budget: Budget?,
 ) -> readable.Tidied {
   claim never panics
 
@@ -44,6 +45,7 @@ pub fn tidy_with(
     (items, at) => tables.score(items == before, at),
     limit,
     (items, at) => tables.allows(items == before, at),
+    budget,
   )
 }
 
@@ -54,10 +56,11 @@ pub fn no_change_cuts_where_the_rule_forbids(
   script: [Change],
   tables: Tables,
   limit: Size,
+  budget: Budget?,
 ) -> Bool {
   claim result
 
-  tidied = tidy_with(before, after, script, tables, limit) catch _ { return true }
+  tidied = tidy_with(before, after, script, tables, limit, budget) catch _ { return true }
   for change in tidied.script {
     for at in [change.start, change.end] {
       if 0 < at.before < before.size and not tables.allows(true, at.before) { return false }
@@ -75,13 +78,23 @@ pub fn growth_is_limited_with_no_cut_rule(
   script: [Change],
   tables: Tables,
   limit: Size,
+  budget: Budget?,
 ) -> readable.Tidied {
   claim never panics
   claim if succeeds {
     result.growth <= 2 * limit * (script.size - result.script.size)
   }
 
-  readable.tidy(before, after, script, (items, at) => tables.score(items == before, at), limit)
+  claim if succeeds and budget is some(most) { result.growth <= most }
+
+  readable.tidy(
+    before,
+    after,
+    script,
+    (items, at) => tables.score(items == before, at),
+    limit,
+    budget: budget,
+  )
 }
 
 pub fn tidying_twice_changes_nothing(
@@ -90,12 +103,36 @@ pub fn tidying_twice_changes_nothing(
   script: [Change],
   tables: Tables,
   limit: Size,
+  budget: Budget?,
 ) -> Bool {
   claim result
 
-  once = tidy_with(before, after, script, tables, limit) catch _ { return true }
-  twice = tidy_with(before, after, once.script, tables, limit) catch _ { return false }
+  once = tidy_with(before, after, script, tables, limit, budget) catch _ { return true }
+  twice = tidy_with(before, after, once.script, tables, limit, budget) catch _ { return false }
   twice.script == once.script and twice.growth == 0
+}
+
+// With no cut rule, the growth is what swallowing costs. A budget of less than twice the limit also
+// lowers the limit, and it's only tested that this changes nothing here.
+pub fn enough_budget_changes_nothing(
+  before: [Int],
+  after: [Int],
+  script: [Change],
+  tables: Tables,
+  limit: Size,
+  budget: Budget,
+) -> Bool {
+  claim result
+
+  free = growth_is_limited_with_no_cut_rule(before, after, script, tables, limit, none) catch _ {
+    return true
+  }
+
+  held = growth_is_limited_with_no_cut_rule(before, after, script, tables, limit, budget) catch _ {
+    return false
+  }
+
+  budget < free.growth or budget < 2 * limit or held.script == free.script
 }
 
 // Carries out the tidied script, keeping the items of `before` wherever it has no change.
@@ -105,10 +142,11 @@ pub fn tidied_script_rebuilds_after(
   script: [Change],
   tables: Tables,
   limit: Size,
+  budget: Budget?,
 ) -> Bool {
   claim result
 
-  tidied = tidy_with(before, after, script, tables, limit) catch _ { return true }
+  tidied = tidy_with(before, after, script, tables, limit, budget) catch _ { return true }
   var rebuilt = List<Int>(), done = readable.Position { before: 0, after: 0 }
   for index, change in tidied.script {
     invariant if index == 0 {
@@ -134,11 +172,12 @@ pub fn accepted_steps_can_be_tidied_and_shown(
   edits: [readable.Edit],
   tables: Tables,
   limit: Size,
+  budget: Budget?,
 ) -> Bool {
   claim result
 
   script = readable.from_edits(before, after, edits) catch _ { return true }
-  tidied = tidy_with(before, after, script, tables, limit) catch _ { return false }
+  tidied = tidy_with(before, after, script, tables, limit, budget) catch _ { return false }
   _ = readable.pieces(before, after, tidied.script) catch _ { return false }
   true
 }

@@ -22,6 +22,7 @@ part rules
 part convert_rules
 part proofs/progress
 part proofs/sites
+part proofs/spending
 
 import diff
 
@@ -58,8 +59,23 @@ pub fn tidy<T: Equal>(
   claim succeeds == given.is_correct(script)
   claim if succeeds { given.is_correct(result.script) }
   claim if succeeds and budget is none { given.is_tidy(rated, result.script, swallow_up_to) }
+
+  // A budget holds back nothing but swallowing.
+  claim if succeeds { given.is_tidy(rated, result.script, 0) }
   claim if succeeds { rated.cuts.are_clean(result.script) }
   claim if succeeds and was_clean and given.is_tidy(rated, script, swallow_up_to) {
+    result.script == script
+  }
+
+  // A budget may leave matches, but never so that a second call would swallow them.
+  claim if succeeds and budget is some(most) {
+    given.is_at_rest(rated, result.script, min(swallow_up_to, most / 2), most)
+  }
+
+  claim if succeeds
+      and was_clean
+      and budget is some(most)
+      and given.is_at_rest(rated, script, min(swallow_up_to, most / 2), most) {
     result.script == script
   }
 
@@ -76,6 +92,12 @@ pub fn tidy<T: Equal>(
   }
 
   claim if succeeds and was_clean and rated.are_all_natural() { result.growth == 0 }
+
+  // Only widening can take the growth past the budget.
+  claim if succeeds and was_clean and budget is some(most) { result.growth <= most }
+  claim if succeeds and budget is some(most) {
+    given.swallowing_cost(rated, script, result.script, min(swallow_up_to, most / 2), most) <= most
+  }
 
   claim terminates
 
@@ -101,6 +123,22 @@ fn Sequences.settle_and_widen<T: Equal>(
   script: [Change],
   swallow_up_to: Size,
 ) -> Outcome {
+  proved require @is_correct(script) and @is_covered_by(scores)
+  claim @is_tidied_from(scores, script, result.script, swallow_up_to)
+  claim @is_tidy(scores, result.script, swallow_up_to)
+  claim result.spent
+    == edited_items(result.script)
+      - edited_items(script)
+      - @widening_cost(scores, script, swallow_up_to)
+  claim 0 <= result.spent <= 2 * swallow_up_to * (script.size - result.script.size)
+  claim if scores.cuts.are_clean(script) { Sequences.widened never called }
+  claim if scores.cuts.are_clean(script) {
+    result.script == @settle(scores, script, @everywhere(swallow_up_to)).script
+      and result.spent == edited_items(result.script) - edited_items(script)
+  }
+
+  claim terminates
+
   scope = @everywhere(swallow_up_to)
   settled = @settle(scores, script, scope).script
   spent = @growth(script, settled)
