@@ -32,6 +32,7 @@ spec fn Sequences.widening_cost<T: Equal>(
 ) -> Int {
   require @is_correct(script) and @is_covered_by(scores)
 
+  // `settled` is always correct, but the prover only knows that of a call that's known to return.
   settled = @settle(scores, script, @everywhere(limit)).script
   if not @is_correct(settled) or scores.cuts.are_clean(settled) { return 0 }
   edited_items(@widened(scores.cuts, settled)) - edited_items(settled)
