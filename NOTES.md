@@ -32,6 +32,7 @@
 - All the changes that aren't clean are widened at once, before any of them slides, joins or swallows again.
 - A budget covers what's swallowed both before and after widening. If it's too small for that, the script is widened before anything is swallowed, so none of it goes on items that widening takes in for free.
 - Under a budget, a match is never swallowed ahead of an earlier one just because it's cheaper, unless the earlier one alone costs more than the whole budget.
+- Under a budget, a match is judged by the changes that are beside it at the time. Leaving one match can change how others slide and join, so now and then a match is swallowed that would have been kept with no budget. It still has to pass the same test.
 - In prose, an insertion or a removal with an end inside a word scores less than one with both ends between words, however good its other end. The same goes for an end inside a character, against two inside words.
 - A character is what Unicode calls a grapheme, such as a letter with its accents, or a flag.
 - The ready-made scores and cut rules look at most 16 Chars, tokens or lines from a boundary, and an empty token counts as one. So by characters they may cut the ninth or a later flag of an unbroken row, which comparing by graphemes avoids. Whole words may also allow a cut beside a grapheme of about that many Chars.

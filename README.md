@@ -39,7 +39,7 @@ The items can be of any type that has `==`, as long as each item equals itself, 
 
 | Call | What it does |
 |-|-|
-| `tidy(before, after, script, score, swallow_up_to: 3, cut_rule: anywhere)` | Returns the tidied `script`, and its `growth`: how many more items it removes and adds. |
+| `tidy(before, after, script, score, swallow_up_to: 3, cut_rule: anywhere, budget: none)` | Returns the tidied `script`, and its `growth`: how many more items it removes and adds. |
 | `from_edits(before, after, edits)` | Makes a script from steps such as `[:keep(2), :remove(1), :add(4)]`. |
 | `from_diff(items)` | Makes a script from the result of `diff.items`. |
 | `pieces(before, after, script)` | Returns the kept, removed and added runs as slices, for showing. |
@@ -50,7 +50,7 @@ All but `from_diff` fail with an `InvalidScript`, which says where, if the scrip
 Each of these is a pass over the whole script, from its start. Tidying runs the first one that changes anything, and repeats that until none does.
 1. **Slide.** A change moves along repeated items to its best position between its neighbors. A change's *ends* are both ends of what it removes and both ends of what it adds, and a side with no items has none. A position's score is their total. A *clean* position, which is one that the cut rule allows, beats any other. After that the score decides, and of positions that tie, the last wins. Changes that touch become one.
 2. **Join.** A change that can slide all the way to a neighbor joins it, unless the joined change would have an end that scores less than the worst end of the two. So `Pay [+1500 or +]150[+,+] now.` stays as it is. Nor are two clean changes joined into one that isn't clean.
-3. **Swallow.** A match becomes part of the changes around it if it has an awkward end, has at most `swallow_up_to` items, and is no longer than the longer side of each of them. Each swallowed item adds 2 to the growth.
+3. **Swallow.** A match becomes part of the changes around it if it has an awkward end, has at most `swallow_up_to` items, and is no longer than the longer side of each of them. Each swallowed item adds 2 to the growth. A budget may hold this pass back, as "Budgets" says.
 4. **Widen.** Every change that isn't clean takes in the kept items next to it, back to the nearest place where both sequences may be cut, and on to the nearest likewise. A start or a finish that's allowed stays. Changes that meet become one. Each item that's taken in adds 2 to the growth, whatever `swallow_up_to` is.
 
 Joining and swallowing spare an insertion or a removal whose ends are both natural, such as a new sentence or function. It isn't moved to join a neighbor, though a neighbor may slide to it, and no match beside it is swallowed. Widening spares nothing.
@@ -95,26 +95,52 @@ The ready-made rules have two limits:
 
 You can pass a rule of your own, for any kind of item. This one keeps pairs together: `cut_rule: (_, at) => at % 2 == 0`.
 
+## Budgets
+`swallow_up_to` limits each match, and not their total. To limit that, pass a budget, which is a whole number from 0 up:
+
+```stet
+tidied = readable.tidy(before, after, script, prose.by_char, budget: 500)
+```
+
+It's the most that swallowing may add to the script in all, at 2 for each swallowed item. So with no cut rule, `tidied.growth` is at most 500 here. Sliding and joining cost nothing. Widening isn't counted against the budget or held back by it, though it's still part of the growth.
+
+- If swallowing costs no more than the budget, the answer is the same as with none.
+- A match that alone costs more than the budget is passed over, as if `swallow_up_to` ruled it out.
+- If the others still cost too much, the script is slid, joined and widened first. Then matches are swallowed from its start up to some place, and those after it are left. That isn't a failure.
+
+**A budget that's too small often isn't all spent,** and a larger one may spend less. That's because tidying again with the same budget must change nothing, so what's left has to cost more than a second call could afford:
+
+| Matches that cost 2 each | 1 | 2 | 3 | 4 | 5 | 6 | 7 |
+|-|-|-|-|-|-|-|-|
+| Swallowed with a budget of 4 | 1 | 2 | 0 | 1 | 2 | 0 | 1 |
+
+The items to swallow are counted off from the end, in lots that are just too many for the budget, and only the matches that lie wholly among the odd items at the start are swallowed. On real licences, that spends about two fifths of such a budget on average. Rarely, stopping there changes how the rest slides and joins, so that it would cost too much or a second call would go further. Then nothing is swallowed.
+
 ## Speed
 Every boundary is scored once, and kept in five bytes along with the cut rule's answer. Two texts with 8 million characters between them and 200,000 changes take about 0.5 s, since a pass only looks again where something has changed. Scoring as much text that isn't ASCII takes about 2 s.
 
 A ready-made cut rule makes that about 1.3 times as long for English by characters, and up to about twice as long by tokens or for other scripts. Widening takes linear time, even in one very long word with many changes.
+
+A budget that covers every match takes no extra time. One that's too small takes up to about three times as long, since the passes are run several times.
 
 A long run of repeated items can still take quadratic time, because a change tries all of the run each time that it or a neighbor changes. That's an accepted limit, with or without a cut rule, and even if the run is inside one word. It has been seen in two cases:
 - Many changes are in one run, and the score varies along it. A thousand changes among 500,000 equal items take about 5 s.
 - One change is in the run, and its neighbor takes in thousands of others, one at a time. With a run of 128,000 items and 32,000 such changes, that takes about 40 s.
 
 ## What's proved
-The proofs are for sequences of Int, with any scores and any cut rule. The code does nothing with an item but compare it. Their terms, such as "correct", "could slide" and a position's score, are defined in rules.stet and convert_rules.stet, which call none of the code.
+The proofs are for sequences of Int, with any scores, any cut rule and any budget. The code does nothing with an item but compare it. Their terms, such as "correct", "could slide" and a position's score, are defined in rules.stet and convert_rules.stet, which call none of the code. Those for budgets, in proofs/spending.stet, do call it.
 
 `tidy`:
 - It accepts every correct script, and refuses every other.
 - The tidied script turns the first sequence into exactly the second. None of its changes is empty, and no two touch.
 - Every change is clean.
 - No change could slide, between its neighbors, to a clean position that scores better, or to a later one that scores the same.
-- No join or swallow is left to do.
-- A script of which all that is already true comes back as it is. So tidying again, with the same score, limit and cut rule, changes nothing.
-- The function that joins two neighbors, or swallows their match, does so exactly when "What tidying does" says. A join that it makes never has an end that scores less than the worst end of the two, and it's clean if both were.
+- No join is left to do, and with no budget, no swallow.
+- A script of which all that is already true, with no swallow left, comes back as it is.
+- Tidying again, with the same score, limit, cut rule and budget, changes nothing. Where a budget leaves matches, that's checked on every call, which swallows nothing if the check fails.
+- The growth, less what widening added, is never more than the budget. So the growth itself isn't, if the script's changes are all clean, as any are with no cut rule. This too is checked on every call, in the same way.
+- With no cut rule, a budget that's at least the growth without it, and at least twice `swallow_up_to`, changes nothing.
+- The function that joins two neighbors, or swallows their match, does so exactly when "What tidying does" says, up to the place where it's told to stop swallowing. A join that it makes never has an end that scores less than the worst end of the two, and it's clean if both were.
 - The growth is exact and never negative, and the number of changes never rises.
 - A script whose changes are all clean, as any is with no cut rule, is never widened. Its growth is at most twice `swallow_up_to` for each change that it loses, and is 0 if every boundary is natural.
 - It finishes and doesn't panic, as long as the same is true of the score and the cut rule. That's proved of the ready-made ones.
@@ -128,6 +154,7 @@ None of this covers running out of memory.
 
 ## What's only tested
 - Which tidy script comes out, where several could. That depends on the order of the passes, on their joining and swallowing only by the function above, and on widening no further than it must. tests/model.tests compares it with a slow, plain version, on every script of up to five steps over two letters, and on long random ones.
+- Which matches a budget that's too small swallows, that earlier ones come first, and that one that's too costly is passed over. Also that enough budget changes nothing with a cut rule, or when it's less than twice `swallow_up_to`. The slow version covers these too.
 - What the ready-made scores say: how they class a boundary, how the classes rank, and which are natural. Their exact numbers aren't fixed.
 - Which cuts the ready-made rules allow. tests/whole.tests compares them with a plain version that sees the whole text.
 - That `diff.items` gives a true account of its sequences.

@@ -88,6 +88,13 @@ test "earlier matches come first" {
   expect within(2, "{pay} {fox} {fox} {pay} {fox}") == ("{pay} {tidy_fox} {fox} {pay} {fox}", 2)
 }
 
+test "a budget of 4 swallows as many matches as the table in README.md says" {
+  for index, swallowed in [1, 2, 0, 1, 2, 0, 1] {
+    expect within(4, "{fox} ".repeat(index + 1))
+      == ("{tidy_fox} ".repeat(swallowed) + "{fox} ".repeat(index + 1 - swallowed), 2 * swallowed)
+  }
+}
+
 test "a cheaper match doesn't go ahead of an earlier one that the budget covers" {
   expect within(6, "{pay} {fox} {fox}") == ("{pay} {fox} {fox}", 0)
 }
