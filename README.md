@@ -128,7 +128,9 @@ A long run of repeated items can still take quadratic time, because a change tri
 - One change is in the run, and its neighbor takes in thousands of others, one at a time. With a run of 128,000 items and 32,000 such changes, that takes about 40 s.
 
 ## What's proved
-The proofs are for sequences of Int, with any scores, any cut rule and any budget. The code does nothing with an item but compare it. Their terms, such as "correct", "could slide" and a position's score, are defined in rules.stet and convert_rules.stet, which call none of the code. Those for budgets, in proofs/spending.stet, do call it.
+The proofs are for sequences of Int, with any score, cut rule and budget. The code does nothing with an item but compare it, so they carry over to any `==` that "Scripts" allows. If yours ignores case or spacing, "the second sequence" below means one that's equal in that way, since kept runs are taken from the first.
+
+Their terms, such as "correct" and "could slide", are defined apart from the code, in rules.stet and convert_rules.stet. The terms for budgets, in proofs/spending.stet, rely on the code itself, as for how much widening added.
 
 `tidy`:
 - It accepts every correct script, and refuses every other.
@@ -136,14 +138,19 @@ The proofs are for sequences of Int, with any scores, any cut rule and any budge
 - Every change is clean.
 - No change could slide, between its neighbors, to a clean position that scores better, or to a later one that scores the same.
 - No join is left to do, and with no budget, no swallow.
-- A script of which all that is already true, with no swallow left, comes back as it is.
-- Tidying again, with the same score, limit, cut rule and budget, changes nothing. Where a budget leaves matches, that's checked on every call, which swallows nothing if the check fails.
-- The growth, less what widening added, is never more than the budget. So the growth itself isn't, if the script's changes are all clean, as any are with no cut rule. This too is checked on every call, in the same way.
-- With no cut rule, a budget that's at least the growth without it, and at least twice `swallow_up_to`, changes nothing.
-- The function that joins two neighbors, or swallows their match, does so exactly when "What tidying does" says, up to the place where it's told to stop swallowing. A join that it makes never has an end that scores less than the worst end of the two, and it's clean if both were.
+- A script that already meets those rules, and has nothing to swallow, comes back as it is.
+- Tidying again with the same settings changes nothing.
 - The growth is exact and never negative, and the number of changes never rises.
-- A script whose changes are all clean, as any is with no cut rule, is never widened. Its growth is at most twice `swallow_up_to` for each change that it loses, and is 0 if every boundary is natural.
+- A script whose changes are all clean, as any is with no cut rule, is never widened. It doesn't grow at all if every boundary is natural.
+- Such a script grows by at most twice `swallow_up_to` for each change that it loses. That's a loose bound for a script from `from_diff`, which has a change for each item.
+- Two neighbors are judged fit to join, or their match to swallow, just as "What tidying does" says. So a join never makes their worst end worse, or two clean changes into one that isn't. That tidying joins and swallows no others, and so leaves long matches and whole blocks alone, is only tested.
 - It finishes and doesn't panic, as long as the same is true of the score and the cut rule. That's proved of the ready-made ones.
+
+`tidy` with a budget:
+- The growth, less what widening added, is never more than the budget. With no cut rule, that's all of the growth.
+- With no cut rule, a budget that covers all the swallowing gives the same answer as none, if it's also at least twice `swallow_up_to`.
+
+Where a budget is too small, each call checks that its answer keeps to the budget and that tidying again would change nothing. If either check fails, it swallows nothing. It isn't proved that any of such a budget is spent.
 
 The other calls, which also finish and don't panic:
 - `from_edits` accepts exactly the steps that turn the first sequence into the second. It returns a correct script, with one change for each step that removes or adds, in the same place.
@@ -153,7 +160,7 @@ The other calls, which also finish and don't panic:
 None of this covers running out of memory.
 
 ## What's only tested
-- Which tidy script comes out, where several could. That depends on the order of the passes, on their joining and swallowing only by the function above, and on widening no further than it must. tests/model.tests compares it with a slow, plain version, on every script of up to five steps over two letters, and on long random ones.
+- Which tidy script comes out, where several could. That depends on the order of the passes, on their joining and swallowing only what they should, and on widening no further than it must. tests/model.tests compares it with a slow, plain version, on every script of up to five steps over two letters, and on long random ones.
 - Which matches a budget that's too small swallows, that earlier ones come first, and that one that's too costly is passed over. Also that enough budget changes nothing with a cut rule, or when it's less than twice `swallow_up_to`. The slow version covers these too.
 - What the ready-made scores say: how they class a boundary, how the classes rank, and which are natural. Their exact numbers aren't fixed.
 - Which cuts the ready-made rules allow. tests/whole.tests compares them with a plain version that sees the whole text.
