@@ -1,5 +1,52 @@
 # Reviews
 
+## 2027-01-07, of 5040d43 (a second look at the same code)
+I found three bugs and a lesser fault, in the ready-made scores. In each, a script that read well comes back worse, though it's still correct. I found no wrong script, panic or new slow case. The bugs of the review below aren't mended yet.
+
+### What I tried
+I looked where the review below didn't, through a caller that isn't committed.
+- 278 sentences and 376 paragraphs of real licences, each as a known insertion through `diff.items`, by characters and by tokens, with and without whole words.
+- 3,990 blocks of real C, Perl, shell, JavaScript, JSON and XML that could slide, and 171 `elif` and `except` branches from Python's standard library.
+- Amounts, apostrophes, a byte order mark, invisible marks, Markdown, and French, German and Spanish punctuation.
+- 15,000 random scripts by tokens, some of them empty, with each kind of cut rule and a budget. Swapping the two sequences always gave the mirror answer, and a budget never raised the growth.
+- 20,000 random scripts, correct and not, against a plain check of each refusal's reason and place. Also odd steps for `from_edits`, and a score that gives extreme values at random.
+- Times for a 600,000-character insertion scattered through a text, unrelated texts, a change on each of 100,000 lines, and very long graphemes and lines. The slowest was 50 MB of blank lines, at 3.3 s.
+
+### Bugs, worst first
+These use the defaults, and the given script is the right answer in each.
+
+**1. A slide cuts an amount or a word that the given script kept whole.** With `prose.by_char`:
+
+| Given | Tidied |
+|-|-|
+| `It costs [+$5.50, not +]$5.` | `It costs $5.[+50, not $5.+]` |
+| `Fees. 500 [+or 1,500 +]people` | `Fees. [+500 or 1,+]500 people` |
+| `We [+can't, but you +]can`, then a new line | `We can[+'t, but you can+]` |
+
+NOTES.md says that an insertion or a removal "with an end inside a word scores less than one with both ends between words, however good its other end", and README.md says that `can't` and `1,250.00` are each one word. The first also happens as a removal and with `prose.by_token`, and `do_it` is cut like `can't`. In each, the other end lands on the edge of a sentence, a line or the text. Whole words keeps the first as it was given, but NOTES.md's rule doesn't depend on a cut rule.
+
+**2. A new branch starts with the old branch's last line.** By lines, with `indented.by_line`:
+
+    Given                Tidied
+      if a:                if a:
+        x()                  x()
+        log()            +   log()
+    + elif b:            + elif b:
+    +   y()              +   y()
+    +   log()                log()
+      else:                else:
+        z()                  z()
+
+README.md says that the score favors the ends of blocks, and the owner has called this shape a fault for `end if`. It also happens with `except B:` before `finally:`, a shell's `elif` before `fi`, and `} else {` before `}`. `diff.items` gives the right answer for all four. In Python's standard library, 90 branches end with the same line as the one above and have another branch below, and 77 of them were moved up like this. Unlike bugs 1 and 2 of the review below, these are closing lines that the score knows.
+
+**3. After a byte order mark, a new first paragraph starts midway.** Here `␣` is U+FEFF, which many Windows programs put at the start of a file, and `¶` is a blank line. By characters or by tokens, with or without whole words, `␣[+The sun set.¶+]The dog sat.` becomes `␣The [+sun set.¶The +]dog sat.` That's the very confusion that SPEC.md sets out to remove, and without the mark the answer is right. Likewise a zero-width space between words sends a change into them: with `·` for U+200B, `Go·[+cat·+]car·now` becomes `Go·ca[+t·ca+]r·now`.
+
+**4. Lesser: Python's `done, pending = wait(jobs)` counts as a closing line.** NOTES.md allows a comma after the word, but only "as a keyword". After `if a:`, `  x()`, `  log()` and before `done, p = wait(j)`, add `done, p = wait(k)`, `if b:`, `  y()`, `  log()`. Tidied, the addition starts with the old block's `log()`. With `ready` for `done` it stays as given.
+
+### Known gaps, for the owner to decide
+- **A new paragraph can stay in pieces, and even show a removal.** By characters, `Go.¶    Title.` to `Go.¶We ate. We left.¶    Title!` through `diff.items` is tidied to `Go.¶[- -][+We ate.+] [+We left.¶  +]  Title[-.-][+!+]`, with growth 2, though `[+We ate. We left.¶+]` would do. It happened to 18 of the 376 paragraphs, and 5 of those grew. By tokens it happened to one. The owner has settled that a whole block isn't moved to join a neighbor, but here the "blocks" are parts of one paragraph.
+- **A blank line inside a block outweighs the block's end.** After `if (a) {`, `  x();`, a blank line, `  return;`, `}`, add the same for `b` and `y`, before `z();`. Tidied, the addition starts with the old `return;` and `}`. README.md lists blank lines first, so this looks deliberate. Ten of 425 Perl blocks were spoiled, and the three that I read were of this kind. None were in the other languages.
+
 ## 2027-01-07, of 78654e7 (after budgets)
 I found two bugs and a lesser fault, all in where `indented.by_line` puts a new block. In each, a script that read well comes back worse, though it's still correct. I found no wrong script, overspent budget, panic or new slow case.
 
