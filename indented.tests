@@ -296,3 +296,42 @@ test "a brace between two rewrites is swallowed, but a statement isn't" {
   expect tidied_marks(["-  a", "+  b", " }", "-c", "+d"]) == "---+++"
   expect tidied_marks(["-a", "+b", " keep()", "-c", "+d"]) == "-+ -+"
 }
+
+// Checks that the rows which start with + come out as the one change, wherever a source had slid
+// it. That goes for the removal that undoes it too, and at any depth.
+fn expect_right_answer(rows: [Text]) {
+  right = rows.find_where(row => row.starts_with("+")) else panic("a row is new")
+  count = rows.count(row => row.starts_with("+"))
+  for margin in ["", "    ", "\t\t", " ".repeat(200)] {
+    lines = rows.map(row => "{margin}{row.trim_prefix("+")}")
+    kept = lines[..right] + lines[right + count..]
+    for start in 0..=kept.size {
+      if lines[..start] + lines[start + count..] != kept { continue }
+
+      for mark in ["+", "-"] {
+        given = List.filled_by(
+          lines.size,
+          i => "{if start <= i < start + count { mark } else { " " }}{lines[i]}",
+        )
+        expect tidied_marks(given.map(row => row[..]))
+          == " ".repeat(right) + mark.repeat(count) + " ".repeat(kept.size - right)
+      }
+    }
+  }
+}
+
+fn rows_of(text: Str) -> List<Text> { text.split_text(" / ").map(row => Text(row)) }
+
+test "a new try gets its own finally, with nothing after the word" {
+  word = each("finally", "except", "else")
+  block = "  try /     A; /   {word} /     Close; /   end;"
+  new_block = "+  try / +    B; / +  {word} / +    Close; / +  end;"
+  expect_right_answer(rows_of("begin / {block} / {new_block} / end;"))
+}
+
+test "a new try gets its own finally, with a brace after the word" {
+  line = each(`finally {`, `else{`, `else {`)
+  block = "  try \{ /     A(); /   } /   {line} /     Close(); /   }"
+  new_block = "+  try \{ / +    B(); / +  } / +  {line} / +    Close(); / +  }"
+  expect_right_answer(rows_of("f() \{ / {block} / {new_block} / }"))
+}
