@@ -335,3 +335,60 @@ test "a new try gets its own finally, with a brace after the word" {
   new_block = "+  try \{ / +    B(); / +  } / +  {line} / +    Close(); / +  }"
   expect_right_answer(rows_of("f() \{ / {block} / {new_block} / }"))
 }
+
+fn pick(choices: [Text], edit rng: random.Rng) -> Text { choices[rng.below(choices.size)] }
+
+// Every kind of line that starts a branch with a keyword.
+const keyword_branches: List<Text> = "else elif except finally".words()
+  .list()
+  .flat_map(
+    word => ["", "\r\n", " b", "\tb", ":", ":  # note", "(b):", `{`, ` {`].map(
+      rest => "{word}{rest}"
+    )
+  )
+
+// A header and its statements. With so few statements to draw from, bodies often end alike.
+fn draw_part(header: Str, edit rng: random.Rng) -> List<Text> {
+  var lines: List<Text> = [header]
+  for _ in 0..=rng.below(3) { lines.push(pick(["  x()", "  log()"], edit rng)) }
+  lines
+}
+
+// Puts the rows in an outer block, with the middle ones marked as new. After them may come more of
+// that block, its next branch, its closing line, a line outside it, or the end of the text.
+fn in_outer_block(above: [Text], added: [Text], below: [Text], edit rng: random.Rng) -> List<Text> {
+  var rows: List<Text> = ["try"]
+  rows.append(above.map(line => "  {line}"))
+  rows.append(added.map(line => "+  {line}"))
+  rows.append(below.map(line => "  {line}"))
+  if rng.below(5) > 0 {
+    rows.push(pick(["  next()", "finally:", "}", "next()"], edit rng))
+  }
+
+  rows
+}
+
+test "a new block is shown whole, whichever branch it shares with the block above" (seed: u64) {
+  var rng = random.new(seed)
+  for _ in 0..5 {
+    var shared_end = draw_part(pick(keyword_branches, edit rng), edit rng)
+    if rng.below(2) == 0 { shared_end.push(pick(["}", "end;", "fi"], edit rng)) }
+    above = draw_part("if a", edit rng) + shared_end
+    added = draw_part("if c", edit rng) + shared_end
+    expect_right_answer(in_outer_block(above, added, [], edit rng))
+  }
+}
+
+test "a keyword starts a branch however it's followed, and a longer word doesn't" {
+  at = each(0..=4)
+  for line in keyword_branches {
+    expect by_line(["try", "  x", line, "  y"], at) == by_line(["try", "  x", "else:", "  y"], at)
+  }
+
+  for word in ["else", "elif", "except", "finally"] {
+    for rest in ["where()", "_count = 1", "2", "é", ".run()", "[0] = 1", "=1"] {
+      expect by_line(["try", "  x", "{word}{rest}", "z"], at)
+        == by_line(["try", "  x", "y = 1", "z"], at)
+    }
+  }
+}
