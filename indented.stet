@@ -74,9 +74,11 @@ fn indentation(line: Str) -> Int {
   columns
 }
 
-const closing_prefixes: List<Text> = ["}", ")", "]", "</", "else ", "elif ", "except "]
+const branch_words: List<Text> = ["else", "elif", "except", "finally"]
 
-const closing_words: List<Text> = ["fi", "done", "esac", "else", "else:", "except:", "finally:"]
+const closing_prefixes: List<Text> = ["}", ")", "]", "</"]
+
+const closing_words: List<Text> = ["fi", "done", "esac", "else"]
 
 // What `end` may name, as in `end if` or `endif`.
 const block_kinds: List<Text> = [
@@ -91,10 +93,18 @@ const trailers: List<Text> = [")", "]", "}", ",", ";", "#", "-- ", "< ", "<<< ",
 fn is_closer(line: Str) -> Bool {
   text = line.trim()
   closing_prefixes.any(prefix => text.starts_with(prefix))
+    or starts_branch(text)
     or closing_words.any(word => text.strip_prefix(word) is some(rest) and is_trailer(rest))
     or (after_prefix_no_case(text, "end") is some(rest) and (is_trailer(rest) or names_block(rest)))
     or (text.strip_prefix("#endif") is some(rest) and not continues_word(rest))
 }
+
+fn starts_branch(line: Str) -> Bool {
+  text = line.trim()
+  branch_words.any(word => text.strip_prefix(word) is some(rest) and ends_keyword(rest))
+}
+
+fn ends_keyword(rest: Str) -> Bool { rest.is_empty() or rest[0] is ' ' | '\t' | ':' | '(' | '{' }
 
 fn is_trailer(rest: Str) -> Bool {
   text = rest.trim_start()
