@@ -392,3 +392,22 @@ test "a keyword starts a branch however it's followed, and a longer word doesn't
     }
   }
 }
+
+test "a new branch doesn't start with the last line of the one above" {
+  text = each(
+    `if a: /   x() /   log() / +elif b: / +  y() / +  log() / else: /   z()`,
+    `try: /   x() / except A: /   a() /   log() / +except B: / +  b() / +  log() / finally: /   z()`,
+    `if a; then /   x /   log / +elif b; then / +  y / +  log / fi`,
+    `if (a) { /   x(); /   log(); / +} else { / +  y(); / +  log(); / }`,
+    `try { /   x(); / } catch (A e) { /   a(); /   log(); / +} catch (B e) { / +  b(); / +  log(); / }`,
+  )
+  expect_right_answer(rows_of(text))
+}
+
+test "a new block doesn't start with the else of the one above" {
+  text = each(
+    `f() { /   if (a) /     x(); /   else /     z(); / +  if (b) / +    y(); / +  else / +    z(); / }`,
+    `try: /   if a: /     x() /   else: /     z() / +  if b: / +    y() / +  else: / +    z() / finally: /   w()`,
+  )
+  expect_right_answer(rows_of(text))
+}
