@@ -347,6 +347,9 @@ const keyword_branches: List<Text> = "else elif except finally".words()
     )
   )
 
+const all_branches: List<Text> =
+  keyword_branches + [`} else {`, `}else{`, `} catch (E e) {`, `}, {`, "} else \{\r\n"]
+
 // A header and its statements. With so few statements to draw from, bodies often end alike.
 fn draw_part(header: Str, edit rng: random.Rng) -> List<Text> {
   var lines: List<Text> = [header]
@@ -371,7 +374,7 @@ fn in_outer_block(above: [Text], added: [Text], below: [Text], edit rng: random.
 test "a new block is shown whole, whichever branch it shares with the block above" (seed: u64) {
   var rng = random.new(seed)
   for _ in 0..5 {
-    var shared_end = draw_part(pick(keyword_branches, edit rng), edit rng)
+    var shared_end = draw_part(pick(all_branches, edit rng), edit rng)
     if rng.below(2) == 0 { shared_end.push(pick(["}", "end;", "fi"], edit rng)) }
     above = draw_part("if a", edit rng) + shared_end
     added = draw_part("if c", edit rng) + shared_end
@@ -410,4 +413,20 @@ test "a new block doesn't start with the else of the one above" {
     `try: /   if a: /     x() /   else: /     z() / +  if b: / +    y() / +  else: / +    z() / finally: /   w()`,
   )
   expect_right_answer(rows_of(text))
+}
+
+test "a new branch of plain statements is shown whole, wherever it is in its block" (seed: u64) {
+  var rng = random.new(seed)
+  for _ in 0..5 {
+    // With the same header as its neighbor, either of the two could be called the new one.
+    var headers = copy all_branches
+    rng.shuffle(edit headers)
+
+    var above = draw_part("if a", edit rng), below = List<Text>()
+    if rng.below(2) == 0 { above.append(draw_part(headers[0], edit rng)) }
+    added = draw_part(headers[1], edit rng)
+    if rng.below(2) == 0 { below.append(draw_part(headers[2], edit rng)) }
+    if rng.below(2) == 0 { below.push(pick(["}", "end;", "fi"], edit rng)) }
+    expect_right_answer(in_outer_block(above, added, below, edit rng))
+  }
 }
