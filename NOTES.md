@@ -38,7 +38,8 @@
 - The ready-made scores and cut rules look at most 16 Chars, tokens or lines from a boundary, and an empty token counts as one. So by characters they may cut the ninth or a later flag of an unbroken row, which comparing by graphemes avoids. Whole words may also allow a cut beside a grapheme of about that many Chars.
 - For whole words, the underscore, the comma and the full stop are just `_`, `,` and `.`, and not their wide or Arabic forms. A word may go on across several marks, each between its own two letters or digits, as in `rock'n'roll`.
 - A tab indents to the next multiple of 8 columns.
-- In indented text, a line starts a branch if it begins with `else`, `elif`, `except` or `finally`, and then ends, or goes on with a space, a tab, `:`, `(` or `{`.
+- In indented text, a line starts a branch if it begins with `else`, `elif`, `except` or `finally`, and then ends, or goes on with a space, a tab, `:`, `(` or `{`. So does a line that begins with `}` and finishes with `{`.
+- The boundary before a branch is natural. Where a new branch and the one above hold only plain, indented statements, with no nested block or blank line, the addition is the new branch.
 - A line closes a block if it starts a branch, or starts with a closing bracket or tag, or with the word `end`, `fi`, `done`, `esac` or `else`. A closing bracket, a comma, a semicolon, a `#` or `--` comment, or a shell's redirection may follow that word.
 - That `end` may be in any letter case, but the other closing words may not.
 - A line also closes a block if it starts with `end` and then, as a whole word, one of `if`, `for`, `foreach`, `while`, `do`, `loop`, `case`, `select`, `function`, `sub` or `module`. Both may be in any letter case, with or without spaces or tabs between, and anything may follow. So does a line that starts with `#endif`, in lower case, as a whole word.

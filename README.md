@@ -64,9 +64,9 @@ A score is a function `(items, at) -> i32` that rates the boundary before `items
 |-|-|-|
 | `prose.by_char` | `Char` | Paragraphs, then lines, sentences, clauses and words |
 | `prose.by_token` | `Str`: words, graphemes or lines, along with their spaces and line endings | The same |
-| `indented.by_line` | `Str`: lines | Blank lines, the ends of blocks, and shallow indentation |
+| `indented.by_line` | `Str`: lines | Blank lines, the ends of blocks and of their branches, and shallow indentation |
 
-The ready-made ones are rules of thumb, so "Dr. " counts as the end of a sentence. `by_line` knows closing brackets and tags, and closing lines such as `end`, `fi`, `End If`, `endfunction` and `#endif`, which NOTES.md lists in full. Other conventions aren't known, such as `end try` in code, or a lone CR as a line ending in prose.
+The ready-made ones are rules of thumb, so "Dr. " counts as the end of a sentence. `by_line` knows closing brackets and tags, closing lines such as `end`, `fi`, `End If`, `endfunction` and `#endif`, and branches such as `elif` and `} else {`, which NOTES.md lists in full. Other conventions aren't known, such as `end try` in code, or a lone CR as a line ending in prose.
 
 You can pass a score of your own, as a closure. This one favors changes that start just after a 0: `(items, at) => if at == 0 or items[at - 1] == 0 { 1 } else { 0 }`.
 

@@ -1,5 +1,6 @@
 // A score for code, outlines and other indented text, to pass to `readable.tidy`. It favors blank
-// lines and the ends of blocks. Cutting a block from its header or its closing line is awkward.
+// lines and the ends of blocks and branches. Cutting a block from its header or its closing line is
+// awkward.
 
 pub module
 
@@ -7,9 +8,14 @@ import unicode
 import ./readable { Score }
 
 // How the nearest lines of text above and below a boundary relate.
+//
+// A new last branch ends before a closer, so `before_branch` alone has to be worth two boundaries
+// between siblings. Any more, and a change that lies between closers would slide to a nested
+// branch.
 table Boundary     | score: Score {
   after_block      | 500
   between_closers  | 200
+  before_branch    | 200
   between_siblings | 100
   after_header     | 0
   before_closer    | 0
@@ -51,7 +57,13 @@ pub fn by_line(lines: [Str], at: Size) -> Score {
 
 fn boundary(above: Str, below: Str) -> Boundary {
   if is_closer(below) {
-    if is_closer(above) { :between_closers } else { :before_closer }
+    if is_closer(above) {
+      :between_closers
+    } else if starts_branch(below) {
+      :before_branch
+    } else {
+      :before_closer
+    }
   } else if indentation(below) > indentation(above) {
     :after_header
   } else if indentation(below) < indentation(above) or is_closer(above) {
@@ -102,6 +114,7 @@ fn is_closer(line: Str) -> Bool {
 fn starts_branch(line: Str) -> Bool {
   text = line.trim()
   branch_words.any(word => text.strip_prefix(word) is some(rest) and ends_keyword(rest))
+    or (text.starts_with("}") and text.ends_with("\{"))
 }
 
 fn ends_keyword(rest: Str) -> Bool { rest.is_empty() or rest[0] is ' ' | '\t' | ':' | '(' | '{' }

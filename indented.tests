@@ -9,29 +9,17 @@ test boundary {
   "  \ta()", "        b()" => :between_siblings
   "if a:", "\tb()"         => :after_header
   "  <p>Hi</p>", "</div>"  => :before_closer
-  "  a()", "else:"         => :before_closer
+  "  a()", "else:"         => :before_branch
 }
 
-test "each line that closes a block or starts its next branch is known" {
-  line = each(
-    "}",
-    "})",
-    ")",
-    "],",
-    "</p>",
-    "else \{",
-    "elif b:",
-    "except E:",
-    "end",
-    "fi",
-    "done",
-    "esac",
-    "else",
-    "else:",
-    "except:",
-    "finally:",
-  )
+test "each line that closes a block is known" {
+  line = each("}", "})", ")", "],", "</p>", "end", "fi", "done", "esac", "else;", "} while (a);")
   expect boundary("  a()", line) == :before_closer
+}
+
+test "each line that starts a block's next branch is known" {
+  line = each(`else {`, "elif b:", "except E:", "else", "else:", "except:", "finally:", `} else {`)
+  expect boundary("  a()", line) == :before_branch
 }
 
 test "a line that only starts like a closing word closes nothing" {
@@ -86,7 +74,7 @@ test "the edges of the text score best" {
 test "cutting a block from its header or its closing line is awkward, and nothing else is" {
   margin = each(0, 4, 500)
   for text in ["~a|~ b", "~ a|~}"] { expect score_at_bar(text, margin) <= 0 }
-  for text in ["~ a|~b", "~ }|~}", "~a|~b", "~a/|~ b", "~ a|/~}"] {
+  for text in ["~ a|~b", "~ }|~}", "~ a|~else", "~a|~b", "~a/|~ b", "~ a|/~}"] {
     expect score_at_bar(text, margin) > 0
   }
 }
@@ -429,4 +417,10 @@ test "a new branch of plain statements is shown whole, wherever it is in its blo
     if rng.below(2) == 0 { below.push(pick(["}", "end;", "fi"], edit rng)) }
     expect_right_answer(in_outer_block(above, added, below, edit rng))
   }
+}
+
+test "a new branch that ends with a closed block isn't slid to a branch inside that" {
+  inner = "  if c; then /     x /   else /     log /   fi"
+  new_inner = "+  if d; then / +    y / +  else / +    log / +  fi"
+  expect_right_answer(rows_of("if a; then / {inner} / +elif b; then / {new_inner} / fi"))
 }
