@@ -424,3 +424,42 @@ test "a new branch that ends with a closed block isn't slid to a branch inside t
   new_inner = "+  if d; then / +    y / +  else / +    log / +  fi"
   expect_right_answer(rows_of("if a; then / {inner} / +elif b; then / {new_inner} / fi"))
 }
+
+test "a new loop gets its own done, with no space in the redirection after it" {
+  line = each(
+    "done >/dev/null",
+    `done <"$f"`,
+    "done >>log",
+    "done 2>&1",
+    "done 2> /dev/null",
+    "done <<EOF",
+    "done|sort",
+    "fi >&2",
+    "end --note",
+  )
+  expect_right_answer(
+    rows_of("start / for a in 1 2; do /   x / {line} / +for b in 1 2; do / +  y / +{line} / stop")
+  )
+}
+
+fn expect_plain_statement(line: Str) {
+  for at in 0..=4 {
+    expect by_line(["if a then", "  x", line, "stop"], at)
+      == by_line(["if a then", "  x", "y = 1", "stop"], at)
+  }
+}
+
+test "a name that's spelled like a keyword scores as any other statement does" {
+  expect_plain_statement(
+    each(
+      "done = 1",
+      "done <- true",
+      "end >= 0",
+      "end |= 1",
+      "end--",
+      "elsewhere()",
+      "except_count = 1",
+      "finally_run()",
+    )
+  )
+}
