@@ -463,3 +463,44 @@ test "a name that's spelled like a keyword scores as any other statement does" {
     )
   )
 }
+
+const block_ends: List<Text> = ["done", "fi", "esac", "end", "END"]
+const gaps: List<Text> = ["", " ", "  ", "\t"]
+
+// The operators that Bash's manual gives for redirections.
+const redirections = "< > >| >> << <<- <<< <& >& <>"
+
+// A redirection, a pipe or a comment, with any spacing that leaves it one.
+fn draw_trailer(edit rng: random.Rng) -> Text {
+  (left, right) = (pick(gaps, edit rng), pick(gaps, edit rng))
+  target = pick(["log", "/dev/null", `"$f"`, "1", "'EOF'", "$(cmd)"], edit rng)
+  redirection = pick(redirections.words().map(word => Text(word)), edit rng)
+  match rng.below(5) {
+    0 => "{left}{redirection}{right}{target}"
+    1 => "{left} {rng.below(12)}{redirection}{right}{target}"
+    2 => "{left}{pick(["&>", "&>>"], edit rng)}{right}{target}"
+    3 => "{left}{pick(["|", "|&"], edit rng)}{right}{pick(["sort", ""], edit rng)}"
+    else => "{left}{pick([" --", "\t--", "-- ", "--\t"], edit rng)}{right}note"
+  }
+}
+
+test "a new block is shown whole, whatever redirection, pipe or comment ends it" (seed: u64) {
+  var rng = random.new(seed)
+  for _ in 0..20 {
+    expect_shown_whole(pick(block_ends, edit rng) + draw_trailer(edit rng))
+  }
+}
+
+test "a closing word is just a name before any other operator, however that's spaced" {
+  for word in block_ends {
+    for gap in gaps {
+      for operator in "= == <= >= <=> <- <<= >>= >>>= |= || ||= && &= & - -= -> +".words() {
+        for operand in ["1", " 1"] { expect_plain_statement("{word}{gap}{operator}{operand}") }
+      }
+
+      for rest in ["2", "2 > 1", "2>=1", "2|1"] { expect_plain_statement("{word}{gap}{rest}") }
+    }
+
+    for rest in ["--", "--;", "--\r\n", "--)", "2>1"] { expect_plain_statement("{word}{rest}") }
+  }
+}
