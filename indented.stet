@@ -97,9 +97,17 @@ const block_kinds: List<Text> = [
   "if", "for", "foreach", "while", "do", "loop", "case", "select", "function", "sub", "module",
 ]
 
-// What may follow a closing word: punctuation, a comment or a shell's redirection. Before anything
-// else, as in `end = 5` or `done()`, the word is just a name.
-const trailers: List<Text> = [")", "]", "}", ",", ";", "#", "-- ", "< ", "<<< ", "> ", ">> ", "| "]
+const trailing_marks: List<Text> = [")", "]", "}", ",", ";", "#"]
+
+// A shell's redirections that may begin with a number, and then its others and its pipes.
+const numbered_operators: List<Text> = [
+  "<", ">", ">|", ">>", "<<", "<<-", "<<<", "<&", ">&", "<&-", ">&-", "<>",
+]
+
+const shell_operators: List<Text> = numbered_operators + ["&>", "&>>", "|", "|&"]
+
+const operator_signs = ascii_set("<>|&=-")
+const digits = ascii_set("0123456789")
 
 // Whether a line finishes the block above it, or starts that block's next branch.
 fn is_closer(line: Str) -> Bool {
@@ -119,10 +127,26 @@ fn starts_branch(line: Str) -> Bool {
 
 fn ends_keyword(rest: Str) -> Bool { rest.is_empty() or rest[0] is ' ' | '\t' | ':' | '(' | '{' }
 
+// Whether `rest` may follow a closing word, as punctuation, a comment, a redirection or a pipe may.
+// Before anything else, as in `end = 5` or `done()`, the word is just a name.
 fn is_trailer(rest: Str) -> Bool {
   text = rest.trim_start()
-  text.is_empty() or trailers.any(trailer => text.starts_with(trailer))
+  text.is_empty()
+    or trailing_marks.any(mark => text.starts_with(mark))
+    or starts_with_operator(text, shell_operators)
+    or (starts_with_space(rest)
+      and starts_with_operator(text.trim_start_chars(digits), numbered_operators))
+    or (text.strip_prefix("--") is some(note)
+      and (starts_with_space(rest) or starts_with_space(note)))
 }
+
+// The operator is read to its end, so that `>=`, `<-` and `||` aren't taken for `>`, `<` and `|`.
+fn starts_with_operator(text: Str, operators: [Text]) -> Bool {
+  operator = text.first_bytes(text.bytes.skip(0, operator_signs))
+  operators.any(known => known == operator)
+}
+
+fn starts_with_space(text: Str) -> Bool { text.get(0) is some(' ' | '\t') }
 
 fn names_block(after_end: Str) -> Bool {
   text = after_end.trim_start()

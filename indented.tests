@@ -468,7 +468,7 @@ const block_ends: List<Text> = ["done", "fi", "esac", "end", "END"]
 const gaps: List<Text> = ["", " ", "  ", "\t"]
 
 // The operators that Bash's manual gives for redirections.
-const redirections = "< > >| >> << <<- <<< <& >& <>"
+const redirections = "< > >| >> << <<- <<< <& >& <&- >&- <>"
 
 // A redirection, a pipe or a comment, with any spacing that leaves it one.
 fn draw_trailer(edit rng: random.Rng) -> Text {
