@@ -1,5 +1,5 @@
 import random
-import ./readable
+import ./readable { Change, Position }
 import ./tests/marks
 
 fn boundary_at_bar(text: Str) -> Boundary {
@@ -247,4 +247,78 @@ test "a long token is judged by how it ends" {
 
   // Each of these spaces takes three bytes, and the full stop is the 16th character back.
   expect by_token(["行く。" + "\u{3000}".repeat(15), "今"], 1) == Boundary.sentence_start.score
+}
+
+// Checks that adding `items[right..right + count]` comes out there, wherever a source had slid it,
+// and that removing them does too.
+fn expect_slid_to<T: Equal + Copy>(
+  items: [T],
+  right: Size,
+  count: Size,
+  score: fn([T], Size) -> Score,
+  rule: fn([T], Size) -> Bool,
+) {
+  kept = items[..right] + items[right + count..]
+  for start in 0..=kept.size {
+    if items[..start] + items[start + count..] != kept { continue }
+
+    added = readable.tidy(kept, items, [addition(start, count)], score, cut_rule: rule)
+    expect added.script == [addition(right, count)] and added.growth == 0
+
+    removed = readable.tidy(items, kept, [removal(start, count)], score, cut_rule: rule)
+    expect removed.script == [removal(right, count)] and removed.growth == 0
+  }
+}
+
+fn addition(at: Size, count: Size) -> Change {
+  Change {
+    start: Position { before: at, after: at },
+    end: Position { before: at, after: at + count },
+  }
+}
+
+fn removal(at: Size, count: Size) -> Change {
+  Change {
+    start: Position { before: at, after: at },
+    end: Position { before: at + count, after: at },
+  }
+}
+
+// Cuts a text into runs of ASCII letters and digits, and single other Chars.
+fn tokens_of(chars: [Char]) -> List<Text> {
+  var tokens = List<Text>(), was_in_run = false
+  for c in chars {
+    is_in_run = c is 'a'..='z' | 'A'..='Z' | '0'..='9'
+    if not (is_in_run and was_in_run) { tokens.push("") }
+    tokens[tokens.size - 1].push_char(c)
+    was_in_run = is_in_run
+  }
+
+  tokens
+}
+
+// Checks the one addition in `marked`, by characters and by tokens, with and without whole words.
+fn expect_right_answer(marked: Str) {
+  example = marks.parse(marked)
+  (start, end) = (example.script[0].start.after, example.script[0].end.after)
+  expect_slid_to(example.after, start, end - start, by_char, readable.anywhere)
+  expect_slid_to(example.after, start, end - start, by_char, whole_words_by_char)
+
+  texts = tokens_of(example.after)
+  tokens = texts.map(text => text[..])
+  right = tokens_of(example.after[..start]).size
+  count = tokens_of(example.after[start..end]).size
+  expect_slid_to(tokens, right, count, by_token, readable.anywhere)
+  expect_slid_to(tokens, right, count, by_token, whole_words_by_token)
+}
+
+test "a slide doesn't cut an amount, or a word with a mark in it" {
+  marked = each(
+    "It costs <$5.50, not >$5.",
+    "Fees. 500 <or 1,500 >people",
+    "We <can't, but you >can\n",
+    "We <can’t, but you >can\n",
+    "We <do_it, or you >do\n",
+  )
+  expect_right_answer(marked)
 }
