@@ -31,6 +31,7 @@ const context_size = 16
 // Scores the boundary before `chars[at]`, in a text that's compared by characters.
 pub fn by_char(chars: [Char], at: Size) -> Score {
   require at <= chars.size
+  claim suits_cut(result, whole_words_by_char(chars, at))
 
   boundary(chars[..at].last_items(context_size), chars.get(at)).score
 }
@@ -39,6 +40,7 @@ pub fn by_char(chars: [Char], at: Size) -> Score {
 // lines. The tokens have to include the text's spaces and line endings.
 pub fn by_token(tokens: [Str], at: Size) -> Score {
   require at <= tokens.size
+  claim suits_cut(result, whole_words_by_token(tokens, at))
 
   var behind = List<Char>()
   for token in reverse tokens[..at].last_items(context_size) {
@@ -48,6 +50,15 @@ pub fn by_token(tokens: [Str], at: Size) -> Score {
 
   next = tokens[at..].first_items(context_size).first_where(token => not token.is_empty())
   boundary(behind.last_items(context_size), first_char(next else "")).score
+}
+
+// Whether a score is one of those for a cut between words, or one of those for a cut inside a word.
+spec fn suits_cut(score: Score, is_between_words: Bool) -> Bool {
+  if is_between_words {
+    Boundary.beside_punctuation.score <= score <= Boundary.text_edge.score
+  } else {
+    score <= Boundary.inside_word.score
+  }
 }
 
 fn first_char(text: Str) -> Char? {

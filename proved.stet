@@ -209,3 +209,36 @@ pub fn ready_made_cut_rules_answer(chars: [Char], texts: [Str], at: Size) {
     _ = prose.whole_words_by_token(texts, at)
   }
 }
+
+// A slide goes by the total for a change's ends, so it never takes an insertion or a removal from
+// between words to where one end is inside a word, however good its other end would be.
+pub proof fn cutting_a_word_scores_less_by_char(
+  chars: [Char],
+  start: Size,
+  end: Size,
+  inside: Size,
+  other: Size,
+) {
+  require start <= chars.size and end <= chars.size and inside <= chars.size and other <= chars.size
+  require prose.whole_words_by_char(chars, start) and prose.whole_words_by_char(chars, end)
+  require not prose.whole_words_by_char(chars, inside)
+
+  claim prose.by_char(chars, inside) + prose.by_char(chars, other)
+    < prose.by_char(chars, start) + prose.by_char(chars, end)
+}
+
+pub proof fn cutting_a_word_scores_less_by_token(
+  tokens: [Str],
+  start: Size,
+  end: Size,
+  inside: Size,
+  other: Size,
+) {
+  require start <= tokens.size and end <= tokens.size
+  require inside <= tokens.size and other <= tokens.size
+  require prose.whole_words_by_token(tokens, start) and prose.whole_words_by_token(tokens, end)
+  require not prose.whole_words_by_token(tokens, inside)
+
+  claim prose.by_token(tokens, inside) + prose.by_token(tokens, other)
+    < prose.by_token(tokens, start) + prose.by_token(tokens, end)
+}

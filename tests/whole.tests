@@ -192,6 +192,29 @@ test "whole words allows exactly the cuts between graphemes that aren't in one w
   }
 }
 
+test "with no cut rule, a change between words is never slid into one" (seed: u64) {
+  var rng = random.new(seed)
+  for _ in 0..50 {
+    // The text ends as the change starts, so that the change has room to slide.
+    drawn = draw_text(edit rng, 12)
+    start = rng.below(4)
+    end = start + 1 + rng.below(8)
+    long = drawn[..end] + drawn[start..end].first_items(rng.below(5))
+    short = long[..start] + long[end..]
+    edges = word_edges(long)
+    if not edges.has(start) or not edges.has(end) { continue }
+
+    (kept, rest) = (readable.Edit.keep(start), readable.Edit.keep(long.size - end))
+    adding = readable.from_edits(short, long, [kept, :add(end - start), rest])
+    added = readable.tidy(short, long, adding, prose.by_char).script[0]
+    expect edges.has(added.start.after) and edges.has(added.end.after)
+
+    removing = readable.from_edits(long, short, [kept, :remove(end - start), rest])
+    removed = readable.tidy(long, short, removing, prose.by_char).script[0]
+    expect edges.has(removed.start.before) and edges.has(removed.end.before)
+  }
+}
+
 test "a word is whole however long it is" {
   chars = each("ab", "e\u{301}", "1,", "l’", "雨").repeat(100).char_list()
   expect allowed(chars[..99], prose.whole_words_by_char) == [0, 99]
