@@ -17,6 +17,7 @@
 11. A script whose changes were all clean is never widened. So no slide, join or swallow turns clean changes into one that isn't.
 12. Swallowing never adds more than the budget. So with no cut rule, the growth is never more than the budget.
 13. A budget changes nothing if swallowing would cost no more than that without it.
+14. With the prose score and no cut rule, a slide never moves an insertion or a removal that has both ends between words to where it has an end inside one.
 
 ## Other rules
 - A change that removes and adds nothing is accepted, and dropped. It's never widened, even where the cut rule forbids a cut.
@@ -33,9 +34,9 @@
 - A budget covers what's swallowed both before and after widening. If it's too small for that, the script is widened before anything is swallowed, so none of it goes on items that widening takes in for free.
 - Under a budget, a match is never swallowed ahead of an earlier one just because it's cheaper, unless the earlier one alone costs more than the whole budget.
 - Under a budget, a match is judged by the changes that are beside it at the time. Leaving one match can change how others slide and join, so now and then a match is swallowed that would have been kept with no budget. It still has to pass the same test.
-- In prose, an insertion or a removal with an end inside a word scores less than one with both ends between words, however good its other end. The same goes for an end inside a character, against two inside words.
+- The prose score means by a word just what whole words does. An insertion or a removal with an end inside a word scores less than one with both ends between words, however good its other end. The same goes for an end inside a character, against two inside words.
 - A character is what Unicode calls a grapheme, such as a letter with its accents, or a flag.
-- The ready-made scores and cut rules look at most 16 Chars, tokens or lines from a boundary, and an empty token counts as one. So by characters they may cut the ninth or a later flag of an unbroken row, which comparing by graphemes avoids. Whole words may also allow a cut beside a grapheme of about that many Chars.
+- The ready-made scores and cut rules look at most 16 Chars, tokens or lines from a boundary, and an empty token counts as one. So by characters they may cut the ninth or a later flag of an unbroken row, which comparing by graphemes avoids. Whole words may also allow a cut beside a grapheme of about that many Chars, and the prose score then takes that cut to be between words.
 - For whole words, the underscore, the comma and the full stop are just `_`, `,` and `.`, and not their wide or Arabic forms. A word may go on across several marks, each between its own two letters or digits, as in `rock'n'roll`.
 - A tab indents to the next multiple of 8 columns.
 - In indented text, a line starts a branch if it begins with `else`, `elif`, `except` or `finally`, and then ends, or goes on with a space, a tab, `:`, `(` or `{`. So does a line that begins with `}` and finishes with `{`.

@@ -66,7 +66,7 @@ A score is a function `(items, at) -> i32` that rates the boundary before `items
 | `prose.by_token` | `Str`: words, graphemes or lines, along with their spaces and line endings | The same |
 | `indented.by_line` | `Str`: lines | Blank lines, the ends of blocks and of their branches, and shallow indentation |
 
-The ready-made ones are rules of thumb, so "Dr. " counts as the end of a sentence. `by_line` knows closing brackets and tags, closing lines such as `end`, `fi`, `End If`, `endfunction` and `#endif`, and branches such as `elif` and `} else {`, which NOTES.md lists in full. Other conventions aren't known, such as `end try` in code, or a lone CR as a line ending in prose.
+The ready-made ones are rules of thumb, so "Dr. " counts as the end of a sentence. The prose scores mean by a word what "Cut rules" says, so `can't` and `1,500` are each one. `by_line` knows closing brackets and tags, closing lines such as `end`, `fi`, `End If`, `endfunction` and `#endif`, and branches such as `elif` and `} else {`, which NOTES.md lists in full. Other conventions aren't known, such as `end try` in code, or a lone CR as a line ending in prose.
 
 You can pass a score of your own, as a closure. This one favors changes that start just after a 0: `(items, at) => if at == 0 or items[at - 1] == 0 { 1 } else { 0 }`.
 
@@ -157,12 +157,15 @@ The other calls, which also finish and don't panic:
 - `from_diff` returns one change for each item that's removed or added, in the same place. If the diff is a true account of two sequences, that's a correct script for them.
 - `pieces` accepts exactly the correct scripts. For each change it gives what's kept before it, what's removed and then what's added, and no run is empty. Skipping the added runs leaves the first sequence, and skipping the removed ones leaves the second.
 
+The prose scores, by characters and by tokens:
+- Two ends where whole words allows a cut always score more in total than two of which it forbids either. A slide goes by that total, so with no cut rule it has no reason to take an insertion or a removal into a word. That the cuts which whole words forbids are the right ones is only tested.
+
 None of this covers running out of memory.
 
 ## What's only tested
 - Which tidy script comes out, where several could. That depends on the order of the passes, on their joining and swallowing only what they should, and on widening no further than it must. tests/model.tests compares it with a slow, plain version, on every script of up to five steps over two letters, and on long random ones.
 - Which matches a budget that's too small swallows, that earlier ones come first, and that one that's too costly is passed over. Also that enough budget changes nothing with a cut rule, or when it's less than twice `swallow_up_to`. The slow version covers these too.
-- What the ready-made scores say: how they class a boundary, how the classes rank, and which are natural. Their exact numbers aren't fixed.
+- What else the ready-made scores say: how they class a boundary, how the classes rank, and which are natural. Their exact numbers aren't fixed.
 - Which cuts the ready-made rules allow. tests/whole.tests compares them with a plain version that sees the whole text.
 - That `diff.items` gives a true account of its sequences.
 - The reason and the place that an `InvalidScript` gives.

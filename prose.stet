@@ -33,7 +33,7 @@ pub fn by_char(chars: [Char], at: Size) -> Score {
   require at <= chars.size
   claim suits_cut(result, whole_words_by_char(chars, at))
 
-  boundary(chars[..at].last_items(context_size), chars.get(at)).score
+  boundary(chars[..at].last_items(context_size), chars[at..].first_items(context_size)).score
 }
 
 // Scores the boundary before `tokens[at]`, in a text that's been cut into words, graphemes or
@@ -42,14 +42,8 @@ pub fn by_token(tokens: [Str], at: Size) -> Score {
   require at <= tokens.size
   claim suits_cut(result, whole_words_by_token(tokens, at))
 
-  var behind = List<Char>()
-  for token in reverse tokens[..at].last_items(context_size) {
-    if behind.size >= context_size { break }
-    behind = token.last_bytes(4 * context_size).char_list() + behind
-  }
-
-  next = tokens[at..].first_items(context_size).first_where(token => not token.is_empty())
-  boundary(behind.last_items(context_size), first_char(next else "")).score
+  (chars, middle) = chars_around(tokens, at)
+  by_char(chars, middle)
 }
 
 // Whether a score is one of those for a cut between words, or one of those for a cut inside a word.
@@ -61,15 +55,11 @@ spec fn suits_cut(score: Score, is_between_words: Bool) -> Bool {
   }
 }
 
-fn first_char(text: Str) -> Char? {
-  for c in text.chars { return c }
-  none
-}
-
-fn boundary(behind: [Char], ahead: Char?) -> Boundary {
+fn boundary(behind: [Char], ahead: [Char]) -> Boundary {
   previous = behind.last() else return :text_edge
-  next = ahead else return :text_edge
+  next = ahead.first() else return :text_edge
   if continues_character(behind, next) { return :inside_character }
+  if continues_word(behind, ahead) { return :inside_word }
 
   words = trim_end(behind, c => c.is_space())
   if previous == '\n' {
@@ -94,11 +84,8 @@ fn boundary(behind: [Char], ahead: Char?) -> Boundary {
     return if ends_clause(stop) { :clause_start } else { :word_start }
   }
 
-  if unicode.is_punctuation_or_symbol(previous) or unicode.is_punctuation_or_symbol(next) {
-    :beside_punctuation
-  } else {
-    :inside_word
-  }
+  // This takes in all else that's neither a word nor a space, such as a symbol or a control.
+  :beside_punctuation
 }
 
 fn trim_end(chars: [Char], is_trimmed: fn(Char) -> Bool) -> [Char] {

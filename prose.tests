@@ -4,7 +4,7 @@ import ./tests/marks
 
 fn boundary_at_bar(text: Str) -> Boundary {
   (behind, ahead) = text.cut('|')
-  boundary(behind.char_list(), first_char(ahead else ""))
+  boundary(behind.char_list(), (ahead else "").char_list())
 }
 
 test boundary_at_bar {
@@ -24,7 +24,12 @@ test boundary_at_bar {
   "Go, |now"           => :clause_start
   "Go |now"            => :word_start
   "Go| now"            => :word_end
-  "3.|14"              => :beside_punctuation
+  "e.|g"               => :beside_punctuation
+  "x|²"                => :beside_punctuation
+  "❤\u{fe0f}|you"      => :beside_punctuation
+  "3.|14"              => :inside_word
+  "can|'t"             => :inside_word
+  "do|_it"             => :inside_word
   "caf|é"              => :inside_word
   "cafe|\u{301}"       => :inside_character
   "Go\r|\n"            => :inside_character
@@ -230,7 +235,20 @@ test "in a row of flags, the first eight are told apart, and no whole one is tak
 }
 
 test "a boundary scores the same by token as by character" (picks: List<u8>) {
-  pieces: List<Str> = ["Go", " ", ".", "”", "\n", "\r\n", "。", "é", ", ", "                    "]
+  pieces: List<Str> = [
+    "Go",
+    " ",
+    ".",
+    "”",
+    "\n",
+    "\r\n",
+    "。",
+    "é",
+    ", ",
+    "                    ",
+    "'",
+    "1",
+  ]
   tokens = picks.map(pick => pieces[Int(pick) % pieces.size])
   chars = tokens.join("").char_list()
   for at in 0..=tokens.size {

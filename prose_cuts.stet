@@ -84,7 +84,7 @@ fn second_grapheme(chars: [Char]) -> Kind {
   :other
 }
 
-// The part of the joined text that a rule may look at, and where the boundary is in it.
+// The part of the joined text that a score or a rule may look at, and where the boundary is in it.
 fn chars_around(tokens: [Str], at: Size) -> (List<Char>, Size) {
   require at <= tokens.size
   claim result.1 <= result.0.size
@@ -106,7 +106,7 @@ fn chars_around(tokens: [Str], at: Size) -> (List<Char>, Size) {
     for c in token.chars {
       chars.push(c)
 
-      // A rule only looks past the next Char if that's a mark which a word may go on across.
+      // Neither looks past the next Char unless that's a mark which a word may go on across.
       needed = if kind_of(chars[middle]) is :apostrophe | :separator { context_size } else { 1 }
       if chars.size - middle >= needed { return (chars, middle) }
     }

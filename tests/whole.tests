@@ -99,7 +99,15 @@ test "tidying goes on after the widening" {
 test "a join that would cut an amount is refused" {
   marked = "Pay <1,500 or >1<%> now."
   expect_whole_words(marked, marked, 0, swallow_up_to: 0)
-  expect with_no_rule(marked, swallow_up_to: 0) == "Pay 1<,500 or 1%> now."
+  expect with_no_rule(marked, swallow_up_to: 0) == marked
+
+  // With a score that knows nothing of amounts, it's the rule alone that refuses.
+  example = marks.parse(marked)
+  (before, after, script) = (example.before, example.after, example.script)
+  ruled = readable.tidy(before, after, script, (_, _) => 0, 0, prose.whole_words_by_char)
+  expect example.marked(ruled.script) == marked
+  free = readable.tidy(before, after, script, (_, _) => 0, 0)
+  expect example.marked(free.script) == "Pay 1<,500 or 1%> now."
 }
 
 // Puts a bar at each place inside a text where whole words allows a cut.
