@@ -99,12 +99,19 @@ fn continues_character(behind: [Char], next: Char) -> Bool {
   // This halves the time for English. Two printable ASCII characters are never one.
   if behind.last() is some(' '..='~') and next is ' '..='~' { return false }
 
+  start = behind.find_last_where(hides_earlier_chars) else 0
   var text = ""
   text.reserve(4 * (context_size + 1))
-  for c in behind { text.push_char(c) }
+  for c in behind[start..] { text.push_char(c) }
   at = text.size
   text.push_char(next)
   unicode.grapheme_start(text, at) < at
+}
+
+// Whether nothing before `c` can change where a later grapheme starts. That's so of every letter
+// but two Japanese sound marks, which act as accents do.
+fn hides_earlier_chars(c: Char) -> Bool {
+  unicode.is_letter(c) and c is not '\u{ff9e}' | '\u{ff9f}'
 }
 
 fn is_line_break(c: Char) -> Bool { c is '\n' | '\r' }

@@ -226,6 +226,20 @@ test "a boundary is inside a character exactly when a reader sees one there" {
   }
 }
 
+test "no letter hides the start of a character that goes on past it" {
+  // These are the kinds of character that depend on more than the two Chars at a boundary.
+  (first, rest, next) =
+    each(("क\u{94d}", "", 'ष'), ("क", "\u{94d}", 'ष'), ("👩", "\u{200d}", '🚀'), ("🇺", "🇺", '🇦'))
+  for code in 0..=0x10ffff {
+    letter = Char.of(u32(code)) else continue
+    if not unicode.is_letter(letter) { continue }
+
+    behind = "{first}{letter}{rest}"
+    is_inside = unicode.grapheme_start("{behind}{next}", behind.size) < behind.size
+    expect continues_character(behind.char_list(), next) == is_inside
+  }
+}
+
 test "in a row of flags, the first eight are told apart, and no whole one is taken for half" {
   chars = "🇺🇦".repeat(12).char_list()
   for at in 1..chars.size {
