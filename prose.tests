@@ -354,3 +354,13 @@ test "a slide doesn't cut an amount, or a word with a mark in it" {
   )
   expect_right_answer(marked)
 }
+
+test "after a byte order mark, a new first paragraph is shown whole" {
+  opening = each("", "Yes. ")
+  expect_right_answer("\u{feff}<{opening}The sun set.\n\n>{opening}The dog sat.")
+}
+
+test "a change stays between words that zero-width spaces part" {
+  opening = each("", "ex-")
+  expect_right_answer("Go\u{200b}<{opening}cat\u{200b}>{opening}car\u{200b}now")
+}
