@@ -364,3 +364,34 @@ test "a change stays between words that zero-width spaces part" {
   opening = each("", "ex-")
   expect_right_answer("Go\u{200b}<{opening}cat\u{200b}>{opening}car\u{200b}now")
 }
+
+// Between them, these make every kind of boundary. None joins a space into one character with it.
+fn text_from(picks: [u8]) -> Text {
+  pieces: List<Str> = ["Go", "1", " ", " ", ".", ",", "'", "”", "\n", "\r\n", "。", "e\u{301}", "🇺"]
+  picks.map(pick => pieces[Int(pick) % pieces.size]).join("")
+}
+
+// The score of each boundary, which has to be the same with a token for each Char.
+fn all_scores(text: Str) -> List<Score> {
+  chars = text.char_list()
+  texts = chars.map(c => "{c}")
+  tokens = texts.map(token => token[..])
+  scores = List.filled_by(chars.size + 1, at => by_char(chars, at))
+  expect List.filled_by(tokens.size + 1, at => by_token(tokens, at)) == scores
+  scores
+}
+
+test "a text scores the same after a byte order mark as it does without one" (picks: List<u8>) {
+  text = text_from(picks)
+  expect all_scores("\u{feff}{text}")[1..] == all_scores(text)
+}
+
+test "a byte order mark inside a text doesn't pass for its start" {
+  before = each("Go", "\u{feff}", " ".repeat(40))
+  expect score_at_bar("{before}\u{feff}|now") <= 0
+}
+
+test "a text scores the same with zero-width spaces as with plain ones" (picks: List<u8>) {
+  text = text_from(picks)
+  expect all_scores(text.replace(" ", "\u{200b}")) == all_scores(text)
+}
