@@ -35,6 +35,7 @@
 - Under a budget, a match is never swallowed ahead of an earlier one just because it's cheaper, unless the earlier one alone costs more than the whole budget.
 - Under a budget, a match is judged by the changes that are beside it at the time. Leaving one match can change how others slide and join, so now and then a match is swallowed that would have been kept with no budget. It still has to pass the same test.
 - The prose score means by a word just what whole words does. An insertion or a removal with an end inside a word scores less than one with both ends between words, however good its other end. The same goes for an end inside a character, against two inside words.
+- In prose, the boundary after a byte order mark (U+FEFF) that opens the text scores as the start of the text does. A zero-width space (U+200B) counts as a space.
 - A character is what Unicode calls a grapheme, such as a letter with its accents, or a flag.
 - The ready-made scores and cut rules look at most 16 Chars, tokens or lines from a boundary, and an empty token counts as one. So by characters they may cut the ninth or a later flag of an unbroken row, which comparing by graphemes avoids. Whole words may also allow a cut beside a grapheme of about that many Chars, and the prose score then takes that cut to be between words.
 - For whole words, the underscore, the comma and the full stop are just `_`, `,` and `.`, and not their wide or Arabic forms. A word may go on across several marks, each between its own two letters or digits, as in `rock'n'roll`.

@@ -28,6 +28,9 @@ table Boundary       | score: Score {
 // flags from being read again for each boundary in it.
 const context_size = 16
 
+const byte_order_mark = '\u{feff}'
+const zero_width_space = '\u{200b}'
+
 // Scores the boundary before `chars[at]`, in a text that's compared by characters.
 pub fn by_char(chars: [Char], at: Size) -> Score {
   require at <= chars.size
@@ -60,8 +63,9 @@ fn boundary(behind: [Char], ahead: [Char]) -> Boundary {
   next = ahead.first() else return :text_edge
   if continues_character(behind, next) { return :inside_character }
   if continues_word(behind, ahead) { return :inside_word }
+  if behind.size == 1 and previous == byte_order_mark { return :text_edge }
 
-  words = trim_end(behind, c => c.is_space())
+  words = trim_end(behind, is_space)
   if previous == '\n' {
     follows_blank_line = behind[words.size..].count(c => c == '\n') > 1
     return if follows_blank_line and not is_line_break(next) {
@@ -74,11 +78,11 @@ fn boundary(behind: [Char], ahead: [Char]) -> Boundary {
   if is_line_break(next) { return :line_end }
 
   stop = trim_end(words, is_closer).last() else ' '
-  if next.is_space() {
+  if is_space(next) {
     return if ends_sentence(stop) { :sentence_end } else { :word_end }
   }
 
-  if previous.is_space()
+  if is_space(previous)
       or (needs_no_space(stop) and not is_closer(next) and not needs_no_space(next)) {
     if ends_sentence(stop) { return :sentence_start }
     return if ends_clause(stop) { :clause_start } else { :word_start }
@@ -114,6 +118,7 @@ fn hides_earlier_chars(c: Char) -> Bool {
   unicode.is_letter(c) and c is not '\u{ff9e}' | '\u{ff9f}'
 }
 
+fn is_space(c: Char) -> Bool { c.is_space() or c == zero_width_space }
 fn is_line_break(c: Char) -> Bool { c is '\n' | '\r' }
 
 fn is_closer(c: Char) -> Bool {
