@@ -1,7 +1,7 @@
 # Notes
 
 ## Open questions
-- Should tidying twice with the same budget be allowed to swallow more? For now it isn't, since SPEC.md and rule 4 say that tidying again changes nothing, and the ticket for budgets doesn't lift that. But a second call has the whole budget again, so the first has to stop where a second would do nothing. That often leaves budget unspent, and sometimes all of it. With two matches that cost 2 each and a budget of 2, neither is swallowed, since a second call would have to swallow the other. If rule 4 needn't hold with a budget, tidying could simply swallow from the start until the budget runs out.
+None.
 
 ## Rules that must always hold
 1. The tidied script still turns the first sequence into exactly the second.

@@ -68,6 +68,10 @@ A score is a function `(items, at) -> i32` that rates the boundary before `items
 
 The ready-made ones are rules of thumb, so "Dr. " counts as the end of a sentence. The prose scores mean by a word what "Cut rules" says, so `can't` and `1,500` are each one. `by_line` knows closing brackets and tags, closing lines such as `end`, `fi`, `End If`, `endfunction` and `#endif`, and branches such as `elif` and `} else {`, which NOTES.md lists in full. Other conventions aren't known, such as `end try` in code, or a lone CR as a line ending in prose.
 
+They have two more limits:
+- A new block or branch can still be misplaced by a nested block, a blank line or a continued line inside it, by braces on their own lines, or by a name such as `done` before a comma. So can a branch whose statements aren't indented, and a block with branches that starts just as the block below it does.
+- By characters, a new paragraph can stay in pieces.
+
 You can pass a score of your own, as a closure. This one favors changes that start just after a 0: `(items, at) => if at == 0 or items[at - 1] == 0 { 1 } else { 0 }`.
 
 ## Cut rules
@@ -108,7 +112,7 @@ It's the most that swallowing may add to the script in all, at 2 for each swallo
 - A match that alone costs more than the budget is passed over, as if `swallow_up_to` ruled it out.
 - If the others still cost too much, the script is slid, joined and widened first. Then matches are swallowed from its start up to some place, and those after it are left. That isn't a failure.
 
-**A budget that's too small often isn't all spent,** and a larger one may spend less. That's because tidying again with the same budget must change nothing, so what's left has to cost more than a second call could afford:
+**A budget that's too small often isn't all spent,** and a larger one may spend less. Even one that's nearly enough can buy nothing. That's because tidying again with the same budget may not swallow more, so what's left has to cost more than a second call could afford:
 
 | Matches that cost 2 each | 1 | 2 | 3 | 4 | 5 | 6 | 7 |
 |-|-|-|-|-|-|-|-|
