@@ -43,7 +43,7 @@ None.
 - In indented text, a line starts a branch if it begins with `else`, `elif`, `except` or `finally`, and then ends, or goes on with a space, a tab, `:`, `(` or `{`. So does a line that begins with `}` and finishes with `{`.
 - The boundary before a branch is natural. Where a new branch and the one above hold only plain, indented statements, with no nested block or blank line, the addition is the new branch.
 - A line closes a block if it starts a branch, or starts with a closing bracket or tag, or with the word `end`, `fi`, `done`, `esac` or `else`. A closing bracket, a comma, a semicolon, a `#` or `--` comment, or a shell's redirection or pipe may follow that word.
-- A redirection or a pipe needs no space on either side, and a `--` comment needs one on one side only. A redirection may begin with a number, which does need a space before it, since `done2` is a name. The operators are Bash's, so `&>` and `<<-` count, and `<-`, `>=`, `|=` and `||` don't.
 - That `end` may be in any letter case, but the other closing words may not.
+- A redirection or a pipe needs no space on either side, and a `--` comment needs one on one side only. A redirection may begin with a number, which does need a space before it, since `done2` is a name. The operators are Bash's, so `&>` and `<<-` count, and `<-`, `>=`, `|=` and `||` don't.
 - A line also closes a block if it starts with `end` and then, as a whole word, one of `if`, `for`, `foreach`, `while`, `do`, `loop`, `case`, `select`, `function`, `sub` or `module`. Both may be in any letter case, with or without spaces or tabs between, and anything may follow. So does a line that starts with `#endif`, in lower case, as a whole word.
 - Such a word is whole if no underscore, and no letter or digit of any script, comes straight after it.

@@ -69,7 +69,7 @@ A score is a function `(items, at) -> i32` that rates the boundary before `items
 The ready-made ones are rules of thumb, so "Dr. " counts as the end of a sentence. The prose scores mean by a word what "Cut rules" says, so `can't` and `1,500` are each one. `by_line` knows closing brackets and tags, closing lines such as `end`, `fi`, `End If`, `endfunction` and `#endif`, and branches such as `elif` and `} else {`, which NOTES.md lists in full. Other conventions aren't known, such as `end try` in code, or a lone CR as a line ending in prose.
 
 They have two more limits:
-- A new block or branch can still be misplaced by a nested block, a blank line or a continued line inside it, by braces on their own lines, or by a name such as `done` before a comma. So can a branch whose statements aren't indented, and a block with branches that starts just as the block below it does.
+- A new block or branch can still be misplaced by a nested block, a blank line or a continued line inside it or the one above, by braces on their own lines, or by a name such as `done` before a comma. So can a branch whose statements aren't indented, and a block with branches that starts just as the block below it does.
 - By characters, a new paragraph can stay in pieces.
 
 You can pass a score of your own, as a closure. This one favors changes that start just after a 0: `(items, at) => if at == 0 or items[at - 1] == 0 { 1 } else { 0 }`.
@@ -162,7 +162,7 @@ The other calls, which also finish and don't panic:
 - `pieces` accepts exactly the correct scripts. For each change it gives what's kept before it, what's removed and then what's added, and no run is empty. Skipping the added runs leaves the first sequence, and skipping the removed ones leaves the second.
 
 The prose scores, by characters and by tokens:
-- Two ends where whole words allows a cut always score more in total than two of which it forbids either. A slide goes by that total, so with no cut rule it has no reason to take an insertion or a removal into a word. That the cuts which whole words forbids are the right ones is only tested.
+- An insertion or a removal with both ends between words always scores more than one with an end inside a word. Here "inside a word" means wherever whole words forbids a cut. That those are the right places is only tested, and so is that `tidy` therefore never slides such a change into a word.
 
 None of this covers running out of memory.
 
