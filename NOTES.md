@@ -20,30 +20,32 @@ None.
 14. With the prose score and no cut rule, a slide never moves an insertion or a removal that has both ends between words to where it has an end inside one.
 
 ## Other rules
+### Tidying
 - A change that removes and adds nothing is accepted, and dropped. It's never widened, even where the cut rule forbids a cut.
 - A replacement slides only as far as both what it removes and what it adds repeat.
-- Of two neighbors, the earlier one moves to join the other if it may. If not, the later one does, if it may.
-- Only a join is refused for its worst end. A slide goes by whether it's clean and then by the total, even if it leaves the change touching a neighbor, and a match that a refused join leaves may still be swallowed.
 - A change that comes just after one that slid waits for the next pass, by when the two may have been joined.
-- A whole block isn't moved to join a neighbor, but changes that touch are always joined, even whole blocks.
-- A wasteful script isn't shortened. If the source replaces "cat" with "car" whole, or even "cat" with "cat", that stays one change.
-- A change is never split, or widened just to reach a better score. So a new paragraph that its source left touching an edit still starts midway, as in `The [-cat-][+sun set.¶The dog+] sat`. With no cut rule, `c[-a-][+u+]t` stays inside its word, and the same goes for a source that cuts a character, as in `🇺[-🇸-][+🇦+]`.
-- The items before the first change and after the last are never swallowed, though widening may take them in.
-- A join may make a change that isn't clean if either of the two wasn't. Changes that touch are joined before anything asks whether they're clean.
-- All the changes that aren't clean are widened at once, before any of them slides, joins or swallows again.
-- A budget covers what's swallowed both before and after widening. If it's too small for that, the script is widened before anything is swallowed, so none of it goes on items that widening takes in for free.
-- Under a budget, a match is never swallowed ahead of an earlier one just because it's cheaper, unless the earlier one alone costs more than the whole budget.
+- Changes that touch always become one, before anything asks whether they're clean. That goes for whole blocks too, and for a change that slid up to its neighbor, however bad an end it then has.
+- Of two neighbors, the earlier one moves to join the other if it may. If not, the later one does, if it may. If neither may, the match between them may still be swallowed.
 - Under a budget, a match is judged by the changes that are beside it at the time. Leaving one match can change how others slide and join, so now and then a match is swallowed that would have been kept with no budget. It still has to pass the same test.
-- The prose score means by a word just what whole words does. An insertion or a removal with an end inside a word scores less than one with both ends between words, however good its other end. The same goes for an end inside a character, against two inside words.
-- In prose, the boundary after a byte order mark (U+FEFF) that opens the text scores as the start of the text does. A zero-width space (U+200B) counts as a space.
-- A character is what Unicode calls a grapheme, such as a letter with its accents, or a flag.
-- The ready-made scores and cut rules look at most 16 Chars, tokens or lines from a boundary, and an empty token counts as one. So by characters they may cut the ninth or a later flag of an unbroken row, which comparing by graphemes avoids. Whole words may also allow a cut beside a grapheme of about that many Chars, and the prose score then takes that cut to be between words.
-- For whole words, the underscore, the comma and the full stop are just `_`, `,` and `.`, and not their wide or Arabic forms. A word may go on across several marks, each between its own two letters or digits, as in `rock'n'roll`.
+
+### Prose
+- An insertion or a removal with an end inside a character scores less than one with both ends merely inside words, however good its other end.
+- The boundary after a byte order mark (U+FEFF) that opens the text scores as the start of the text does. A zero-width space (U+200B) counts as a space.
+- The ready-made scores look at most 16 Chars, tokens or lines from a boundary, as the cut rules do, and an empty token counts as one. So whole words may allow a cut beside a grapheme of about that many Chars, and the prose score then takes that cut to be between words.
+- In a word, the underscore, the comma and the full stop are just `_`, `,` and `.`, and not their wide or Arabic forms. A word may go on across several marks, each between its own two letters or digits, as in `rock'n'roll`.
+
+### Indented text
 - A tab indents to the next multiple of 8 columns.
-- In indented text, a line starts a branch if it begins with `else`, `elif`, `except` or `finally`, and then ends, or goes on with a space, a tab, `:`, `(` or `{`. So does a line that begins with `}` and finishes with `{`.
 - The boundary before a branch is natural. Where a new branch and the one above hold only plain, indented statements, with no nested block or blank line, the addition is the new branch.
-- A line closes a block if it starts a branch, or starts with a closing bracket or tag, or with the word `end`, `fi`, `done`, `esac` or `else`. A closing bracket, a comma, a semicolon, a `#` or `--` comment, or a shell's redirection or pipe may follow that word.
-- That `end` may be in any letter case, but the other closing words may not.
-- A redirection or a pipe needs no space on either side, and a `--` comment needs one on one side only. A redirection may begin with a number, which does need a space before it, since `done2` is a name. The operators are Bash's, so `&>` and `<<-` count, and `<-`, `>=`, `|=` and `||` don't.
-- A line also closes a block if it starts with `end` and then, as a whole word, one of `if`, `for`, `foreach`, `while`, `do`, `loop`, `case`, `select`, `function`, `sub` or `module`. Both may be in any letter case, with or without spaces or tabs between, and anything may follow. So does a line that starts with `#endif`, in lower case, as a whole word.
-- Such a word is whole if no underscore, and no letter or digit of any script, comes straight after it.
+- A line closes the block above it if it starts in one of these ways. Only `end` and the kind of block after it may be in any letter case. A word is *whole* if no underscore, and no letter or digit of any script, comes straight after it.
+
+  | It starts with | And then has | It also starts a branch |
+  |-|-|-|
+  | `else`, `elif`, `except` or `finally` | Nothing, or a space, a tab, `:`, `(` or `{` | Yes |
+  | `}` | `{` at its end | Yes |
+  | A closing bracket or tag | Anything else | No |
+  | `end`, `fi`, `done`, `esac` or `else` | Nothing, or a closing bracket, a comma, a semicolon, a `#` or `--` comment, or a shell's redirection or pipe | Only if the first row fits too |
+  | `end`, with or without spaces or tabs after it | The whole word `if`, `for`, `foreach`, `while`, `do`, `loop`, `case`, `select`, `function`, `sub` or `module`, and then anything | No |
+  | The whole word `#endif` | Anything | No |
+
+- After a closing word, a redirection or a pipe needs no space on either side, and a `--` comment needs one on one side only. A redirection may begin with a number, which does need a space before it, since `done2` is a name. The operators are Bash's, so `&>` and `<<-` count, and `<-`, `>=`, `|=` and `||` don't.
