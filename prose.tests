@@ -1,6 +1,6 @@
 import random
 import ./readable { Change, Position }
-import ./tests/marks
+import ./tests/marks { tidied }
 
 fn boundary_at_bar(text: Str) -> Boundary {
   (behind, ahead) = text.cut('|')
@@ -96,12 +96,9 @@ test "only the 16 characters before a boundary count" {
 
 fn score_after_spaces(count: Size) -> Score { score_at_bar("Go." + " ".repeat(count) + "|Now") }
 
-fn tidied(marked: Str) -> Text {
-  example = marks.parse(marked)
-  example.marked(readable.tidy(example.before, example.after, example.script, by_char).script)
-}
+fn tidied_by_char(marked: Str) -> Text { tidied(marked, by_char).0 }
 
-test tidied {
+test tidied_by_char {
   "The c<ow and the c>at."                   => "The <cow and the >cat."
   "We ate. We [sang. We ]left."              => "We ate. [We sang. ]We left."
   "It rained.\n\nThe <sun set.\n\nThe >end." => "It rained.\n\n<The sun set.\n\n>The end."
@@ -114,35 +111,30 @@ test tidied {
   "Eggs, ham <pie, ham >and tea"             => "Eggs, <ham pie, >ham and tea"
 }
 
-fn tidied_with_growth(marked: Str, swallow_up_to: Size = 3) -> (Text, Int) {
-  example = marks.parse(marked)
-  result = readable.tidy(example.before, example.after, example.script, by_char, swallow_up_to)
-  (example.marked(result.script), result.growth)
-}
-
 test "a join that would cut a word is refused" {
-  expect tidied_with_growth("a <big >red< and tired> fox") == ("a <big >red <and tired >fox", 0)
+  expect tidied("a <big >red< and tired> fox", by_char) == ("a <big >red <and tired >fox", 0)
 
   marked =
     each("a <big >red <and tired >fox", "Pay <1500 or >150<,> now.", "Go [today or ]to[,] now")
-  expect tidied(marked) == marked
+  expect tidied(marked, by_char) == (marked, 0)
 }
 
 test "a join that would part a letter from its accent is refused" {
   marked = "Two <cafe\u{301}s or one >cafe<teria> now"
-  expect tidied(marked) == marked
+  expect tidied(marked, by_char) == (marked, 0)
 }
 
 test "the match that a refused join leaves may still be swallowed" {
   marked = "Pay <$150 or >$15<, whichever is less>."
-  expect tidied_with_growth(marked) == ("Pay [$15]<$150 or $15, whichever is less>.", 6)
-  expect tidied_with_growth(marked, swallow_up_to: 0) == (marked, 0)
+  expect tidied(marked, by_char) == ("Pay [$15]<$150 or $15, whichever is less>.", 6)
+  expect tidied(marked, by_char, swallow_up_to: 0) == (marked, 0)
 }
 
 test "a join is made if it leaves the worst end no worse" {
-  expect tidied_with_growth("I met <Ann Lee and >Ann<'s son>.")
+  expect tidied("I met <Ann Lee and >Ann<'s son>.", by_char)
     == ("I met Ann< Lee and Ann's son>.", 0)
-  expect tidied("We ate. We l<augh>e<d. We le>ft.") == "We ate. <We laughed. >We left."
+  expect tidied("We ate. We l<augh>e<d. We le>ft.", by_char)
+    == ("We ate. <We laughed. >We left.", 0)
 }
 
 test "whole words that are added or removed are never cut, unless a match is swallowed" (
@@ -161,8 +153,8 @@ test "whole words that are added or removed are never cut, unless a match is swa
     }
 
     example = marks.parse(marked)
-    tidied = readable.tidy(example.before, example.after, example.script, by_char, swallow_up_to: 0)
-    for change in tidied.script {
+    result = readable.tidy(example.before, example.after, example.script, by_char, swallow_up_to: 0)
+    for change in result.script {
       for at in [change.start, change.end] {
         expect if open == "<" {
           is_between_words(example.after, at.after)
@@ -194,7 +186,7 @@ test "an insertion of whole characters isn't slid into one" {
     "Go {flag_of("gbwls")}<{flag_of("gbsct")}>{flag_of("gbeng")} now",
     unicode.nfd("오늘<학교>한국어"),
   )
-  expect tidied(marked) == marked
+  expect tidied(marked, by_char) == (marked, 0)
 }
 
 test "a boundary is inside a character exactly when a reader sees one there" {

@@ -1,5 +1,5 @@
 // A notation for two texts and a script between them: "a [red]<blue> hat" replaces red with blue.
-import readable { Change, Position }
+import readable { Budget, Change, Position, Score, tidy }
 
 pub data Example { before: List<Char> = [], after: List<Char> = [], script: List<Change> = [] }
 
@@ -43,3 +43,32 @@ pub fn Example.marked(self, script: [Change]) -> Text {
 }
 
 pub fn text_of(chars: [Char]) -> Text { chars.map(c => "{c}").join("") }
+
+// Tidies a marked text, and returns it marked again, with its growth. A setting that isn't given
+// here isn't given to `tidy` either, so that the test relies on `tidy`'s own default.
+pub fn tidied(
+  marked: Str,
+  score: fn([Char], Size) -> Score,
+  swallow_up_to: Size? = none,
+  cut_rule: (fn([Char], Size) -> Bool)? = none,
+  budget: Budget? = none,
+) -> (Text, Int) {
+  example = parse(marked)
+  Example { before, after, script } = example
+  result = match (swallow_up_to, cut_rule, budget) {
+    (none, none, none) => tidy(before, after, script, score)
+    (none, none, some(most)) => tidy(before, after, script, score, budget: most)
+    (none, some(rule), none) => tidy(before, after, script, score, cut_rule: rule)
+    (none, some(rule), some(most)) =>
+      tidy(before, after, script, score, cut_rule: rule, budget: most)
+    (some(limit), none, none) => tidy(before, after, script, score, limit)
+    (some(limit), none, some(most)) => tidy(before, after, script, score, limit, budget: most)
+    (some(limit), some(rule), none) => tidy(before, after, script, score, limit, rule)
+    (some(limit), some(rule), some(most)) => tidy(before, after, script, score, limit, rule, most)
+  }
+
+  (example.marked(result.script), result.growth)
+}
+
+// A score that leaves every boundary awkward, and every position tied.
+pub fn flat<T>(_items: [T], _at: Size) -> Score { 0 }

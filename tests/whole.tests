@@ -3,56 +3,30 @@ import random
 import readable { Change, Position }
 import unicode
 import readable/prose
-import ./marks
-
-fn with_whole_characters(marked: Str) -> (Text, Int) {
-  example = marks.parse(marked)
-  result = readable.tidy(
-    example.before,
-    example.after,
-    example.script,
-    prose.by_char,
-    cut_rule: prose.whole_characters_by_char,
-  )
-  (example.marked(result.script), result.growth)
-}
+import ./marks { flat, tidied }
 
 test "a change that cuts a character takes in the rest of it, and then stays as it is" {
-  (marked, tidied, growth) = each(
+  (marked, whole, growth) = each(
     ("🇫[🇷]<🇮>", "[🇫🇷]<🇫🇮>", 2),
     ("one[\r]\ntwo", "one[\r\n]<\n>two", 2),
     ("cafe<\u{301}>s", "caf[e]<e\u{301}>s", 2),
     ("c[a]<u>t", "c[a]<u>t", 0),
   )
-  expect with_whole_characters(marked) == (tidied, growth)
-  expect with_whole_characters(tidied) == (tidied, 0)
+  expect tidied(marked, prose.by_char, cut_rule: prose.whole_characters_by_char) == (whole, growth)
+  expect tidied(whole, prose.by_char, cut_rule: prose.whole_characters_by_char) == (whole, 0)
 }
 
-fn with_whole_words(marked: Str, swallow_up_to: Size = 3) -> (Text, Int) {
-  example = marks.parse(marked)
-  result = readable.tidy(
-    example.before, example.after, example.script, prose.by_char, swallow_up_to,
-    prose.whole_words_by_char,
-  )
-  (example.marked(result.script), result.growth)
-}
-
-fn expect_whole_words(marked: Str, tidied: Str, growth: Int, swallow_up_to: Size = 3) {
-  expect with_whole_words(marked, swallow_up_to) == (Text(tidied), growth)
-  expect with_whole_words(tidied, swallow_up_to) == (Text(tidied), 0)
-}
-
-fn with_no_rule(marked: Str, swallow_up_to: Size = 3) -> Text {
-  example = marks.parse(marked)
-  result =
-    readable.tidy(example.before, example.after, example.script, prose.by_char, swallow_up_to)
-  example.marked(result.script)
+// Checks what a text is tidied to with whole words, and that it then stays as it is.
+fn expect_whole_words(marked: Str, whole: Str, growth: Int, swallow_up_to: Size? = none) {
+  expect tidied(marked, prose.by_char, swallow_up_to, prose.whole_words_by_char)
+    == (Text(whole), growth)
+  expect tidied(whole, prose.by_char, swallow_up_to, prose.whole_words_by_char) == (Text(whole), 0)
 }
 
 test "a change that cuts a word takes in the rest of it, whatever the limit on swallowing" {
   marked = "She went to the st[ore]<ation>."
   expect_whole_words(marked, "She went to the [store]<station>.", 4, swallow_up_to: each(0, 3))
-  expect with_no_rule(marked) == marked
+  expect tidied(marked, prose.by_char) == (marked, 0)
 }
 
 test "an insertion is widened if it cuts a word of either text" {
@@ -99,15 +73,11 @@ test "tidying goes on after the widening" {
 test "a join that would cut an amount is refused" {
   marked = "Pay <1,500 or >1<%> now."
   expect_whole_words(marked, marked, 0, swallow_up_to: 0)
-  expect with_no_rule(marked, swallow_up_to: 0) == marked
+  expect tidied(marked, prose.by_char, swallow_up_to: 0) == (marked, 0)
 
   // With a score that knows nothing of amounts, it's the rule alone that refuses.
-  example = marks.parse(marked)
-  (before, after, script) = (example.before, example.after, example.script)
-  ruled = readable.tidy(before, after, script, (_, _) => 0, 0, prose.whole_words_by_char)
-  expect example.marked(ruled.script) == marked
-  free = readable.tidy(before, after, script, (_, _) => 0, 0)
-  expect example.marked(free.script) == "Pay 1<,500 or 1%> now."
+  expect tidied(marked, flat, swallow_up_to: 0, cut_rule: prose.whole_words_by_char) == (marked, 0)
+  expect tidied(marked, flat, swallow_up_to: 0) == ("Pay 1<,500 or 1%> now.", 0)
 }
 
 // Puts a bar at each place inside a text where whole words allows a cut.
