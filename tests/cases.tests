@@ -1,6 +1,6 @@
-// Generated scripts, scores and cut rules, and a plain way to score a position in one.
+// Generated scripts and settings to tidy them with, and a plain way to judge a position in one.
 import random
-import readable { Change, Position, Score }
+import readable { Budget, Change, Position, Score, Tidied, tidy }
 
 // With two letters, changes can often slide.
 pub type Letter = a | b
@@ -24,8 +24,14 @@ fn case_of(steps: [Step]) -> Case {
   case
 }
 
-// Every script of exactly this many steps.
-pub fn all_of_size(size: Size) -> List<Case> {
+// Every script of at most this many steps.
+pub fn all_up_to(most: Size) -> List<Case> {
+  var all = List<Case>()
+  for size in 0..=most { all.append(all_of_size(size)) }
+  all
+}
+
+fn all_of_size(size: Size) -> List<Case> {
   List.filled_by(
     all_steps.size.pow(size),
     number => case_of(
@@ -62,13 +68,42 @@ pub fn arbitrary_rule(items: [Letter], at: Size, answers: [Bool]) -> Bool {
   answers[(at + items.size / 2 + Int(items.get(at - 1) is some(:b))) % answers.size]
 }
 
-pub fn Case.may_cut(self, at: Position, answers: [Bool]) -> Bool {
+// `values` are for `arbitrary_score`, and `answers` are for `arbitrary_rule`. With no answers,
+// there's no cut rule.
+pub data Settings {
+  values: List<Score>,
+  limit: Size,
+  answers: List<Bool>? = none,
+  budget: Budget? = none,
+}
+
+// A score and a limit, with no cut rule and no budget.
+pub fn draw_settings(edit rng: random.Rng) -> Settings {
+  Settings { values: draw_values(edit rng), limit: rng.below(5) }
+}
+
+// Where there's no cut rule or no budget, this relies on `tidy`'s own default.
+pub fn Case.tidied(self, settings: Settings) -> Tidied {
+  Case { before, after, script } = self
+  Settings { values, limit, answers, budget } = settings
+  score = arbitrary_score(_, _, values)
+  rule = answers.map(given => arbitrary_rule(_, _, given))
+  match (rule, budget) {
+    (none, none) => tidy(before, after, script, score, limit)
+    (none, some(most)) => tidy(before, after, script, score, limit, budget: most)
+    (some(cut_rule), none) => tidy(before, after, script, score, limit, cut_rule)
+    (some(cut_rule), some(most)) => tidy(before, after, script, score, limit, cut_rule, most)
+  }
+}
+
+pub fn Case.may_cut(self, at: Position, settings: Settings) -> Bool {
+  answers = settings.answers else return true
   (at.before == 0 or at.before == @before.size or arbitrary_rule(@before, at.before, answers))
     and (at.after == 0 or at.after == @after.size or arbitrary_rule(@after, at.after, answers))
 }
 
-pub fn Case.is_clean(self, change: Change, answers: [Bool]) -> Bool {
-  @may_cut(change.start, answers) and @may_cut(change.end, answers)
+pub fn Case.is_clean(self, change: Change, settings: Settings) -> Bool {
+  @may_cut(change.start, settings) and @may_cut(change.end, settings)
 }
 
 pub fn shifted(change: Change, shift: Int) -> Change {

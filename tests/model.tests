@@ -2,15 +2,9 @@
 // what's true of a finished script, and this says which of the tidy scripts it has to be.
 import random
 import readable { Change, Position, Score }
-import ./cases { Case, arbitrary_rule, arbitrary_score, shifted, stepped }
+import ./cases { Case, Settings, arbitrary_score, shifted, stepped }
 
-data Model {
-  case: Case,
-  values: List<Score>,
-  limit: Size,
-  answers: List<Bool> = [true],
-  until: Size? = none,
-}
+data Model { case: Case, settings: Settings, until: Size? = none }
 
 // A match that was swallowed, by its place in the first sequence.
 data Swallow { start: Size, end: Size }
@@ -19,7 +13,9 @@ data Run { script: List<Change>, swallows: List<Swallow> }
 
 fn cost(swallows: [Swallow]) -> Int { swallows.sum(swallow => 2 * (swallow.end - swallow.start)) }
 
-fn Model.tidied(self, given: [Change]) -> List<Change> { @run(given).script }
+fn Model.tidied(self, given: [Change]) -> List<Change> {
+  if @settings.budget is some(budget) { @tidied_within(given, budget) } else { @run(given).script }
+}
 
 fn Model.run(self, given: [Change]) -> Run {
   var swallows = List<Swallow>()
@@ -53,11 +49,11 @@ fn Model.tidied_within(self, given: [Change], budget: Int) -> List<Change> {
   if cost(unlimited.swallows) <= budget { return unlimited.script }
 
   var thrifty = copy self
-  while 2 * thrifty.limit > budget { thrifty.limit -= 1 }
+  while 2 * thrifty.settings.limit > budget { thrifty.settings.limit -= 1 }
   affordable = thrifty.run(given)
   if cost(affordable.swallows) <= budget { return affordable.script }
 
-  plain = Model { ..self, limit: 0 }.tidied(given)
+  plain = Model { ..self, settings: Settings { ..@settings, limit: 0 } }.run(given).script
   once = thrifty.rationed(plain, budget)
   if thrifty.rationed(once, budget) == once { once } else { plain }
 }
@@ -98,7 +94,7 @@ fn Model.slid(self, script: [Change]) -> List<Change> {
     ceiling = if i + 1 == script.size { @case.before.size } else { script[i + 1].start.before }
     var options = List<(Bool, Int, Int)>()
     for shift in floor - change.start.before..=ceiling - change.end.before {
-      if @case.score_at(change, shift, @values) is some(score) {
+      if @case.score_at(change, shift, @settings.values) is some(score) {
         options.push((@is_clean(shifted(change, shift)), score, shift))
       }
     }
@@ -122,29 +118,31 @@ fn Model.joined(self, first: Change, second: Change) -> Change? {
   options.first_where(both => @end_scores(both).all(end => had.any(other => other <= end)))
 }
 
-fn Model.is_clean(self, change: Change) -> Bool { @case.is_clean(change, @answers) }
+fn Model.is_clean(self, change: Change) -> Bool { @case.is_clean(change, @settings) }
 
 fn Model.end_scores(self, change: Change) -> List<Score> {
   (removed, added) = sizes(change)
   var scores = List<Score>()
   for at in [change.start, change.end] {
     if removed > 0 {
-      scores.push(arbitrary_score(@case.before, at.before, @values))
+      scores.push(arbitrary_score(@case.before, at.before, @settings.values))
     }
 
-    if added > 0 { scores.push(arbitrary_score(@case.after, at.after, @values)) }
+    if added > 0 {
+      scores.push(arbitrary_score(@case.after, at.after, @settings.values))
+    }
   }
 
   scores
 }
 
 fn Model.may_move(self, change: Change, shift: Int) -> Bool {
-  not @is_spared(change) and @case.score_at(change, shift, @values) is not none
+  not @is_spared(change) and @case.score_at(change, shift, @settings.values) is not none
 }
 
 fn Model.swallowed(self, first: Change, second: Change) -> Change? {
   kept = second.start.before - first.end.before
-  if kept > @limit { return none }
+  if kept > @settings.limit { return none }
   if @until is some(until) and second.start.before > until { return none }
   for change in [first, second] {
     (removed, added) = sizes(change)
@@ -163,11 +161,11 @@ fn Model.widened(self, script: [Change]) -> List<Change> {
   for i, edit change in widened {
     floor = if i == 0 { 0 } else { script[i - 1].end.before }
     ceiling = if i + 1 == script.size { @case.before.size } else { script[i + 1].start.before }
-    while change.start.before > floor and not @case.may_cut(change.start, @answers) {
+    while change.start.before > floor and not @case.may_cut(change.start, @settings) {
       change.start = stepped(change.start, -1)
     }
 
-    while change.end.before < ceiling and not @case.may_cut(change.end, @answers) {
+    while change.end.before < ceiling and not @case.may_cut(change.end, @settings) {
       change.end = stepped(change.end, 1)
     }
   }
@@ -189,11 +187,11 @@ fn Model.is_spared(self, change: Change) -> Bool {
 }
 
 fn Model.is_natural_before(self, at: Position) -> Bool {
-  arbitrary_score(@case.before, at.before, @values) > 0
+  arbitrary_score(@case.before, at.before, @settings.values) > 0
 }
 
 fn Model.is_natural_after(self, at: Position) -> Bool {
-  arbitrary_score(@case.after, at.after, @values) > 0
+  arbitrary_score(@case.after, at.after, @settings.values) > 0
 }
 
 fn sizes(change: Change) -> (Int, Int) {
@@ -202,23 +200,16 @@ fn sizes(change: Change) -> (Int, Int) {
 
 fn span(first: Change, last: Change) -> Change { Change { start: first.start, end: last.end } }
 
-fn expect_agreement(case: Case, values: [Score], limit: Size) {
-  tidied = readable.tidy(
-    case.before,
-    case.after,
-    case.script,
-    (items, at) => arbitrary_score(items, at, values),
-    limit,
-  )
-  expect tidied.script == Model { case, values, limit }.tidied(case.script)
+fn expect_agreement(case: Case, settings: Settings) {
+  expect case.tidied(settings).script == Model { case, settings }.tidied(case.script)
 }
 
+const varied: List<Score> = [1, 0, 2, -1, 1]
+
 test "tidying agrees with the model on every script of up to five steps" {
-  for size in 0..=5 {
-    for case in cases.all_of_size(size) {
-      expect_agreement(case, [0], 1)
-      expect_agreement(case, [1, 0, 2, -1, 1], 2)
-    }
+  for case in cases.all_up_to(5) {
+    expect_agreement(case, Settings { values: [0], limit: 1 })
+    expect_agreement(case, Settings { values: varied, limit: 2 })
   }
 }
 
@@ -228,28 +219,14 @@ test "tidying agrees with the model on long scripts and any scores" (seed: u64) 
   // Few scripts depend on the order of the passes, so each seed draws several.
   for _ in 0..10 {
     case = cases.draw(edit rng)
-    expect_agreement(case, cases.draw_values(edit rng), rng.below(5))
+    expect_agreement(case, cases.draw_settings(edit rng))
   }
 }
 
-fn expect_agreement_with_rule(case: Case, values: [Score], limit: Size, answers: [Bool]) {
-  tidied = readable.tidy(
-    case.before,
-    case.after,
-    case.script,
-    (items, at) => arbitrary_score(items, at, values),
-    limit,
-    (items, at) => arbitrary_rule(items, at, answers),
-  )
-  expect tidied.script == Model { case, values, limit, answers }.tidied(case.script)
-}
-
 test "with a cut rule, tidying agrees with the model on every script of up to five steps" {
-  for size in 0..=5 {
-    for case in cases.all_of_size(size) {
-      expect_agreement_with_rule(case, [0], 0, [true, false])
-      expect_agreement_with_rule(case, [1, 0, 2, -1, 1], 2, [true, false, true])
-    }
+  for case in cases.all_up_to(5) {
+    expect_agreement(case, Settings { values: [0], limit: 0, answers: [true, false] })
+    expect_agreement(case, Settings { values: varied, limit: 2, answers: [true, false, true] })
   }
 }
 
@@ -257,30 +234,16 @@ test "tidying agrees with the model on long scripts and any cut rule" (seed: u64
   var rng = random.new(seed)
   for _ in 0..10 {
     case = cases.draw(edit rng)
-    values = cases.draw_values(edit rng)
-    expect_agreement_with_rule(case, values, rng.below(5), cases.draw_answers(edit rng))
+    var settings = cases.draw_settings(edit rng)
+    settings.answers = cases.draw_answers(edit rng)
+    expect_agreement(case, settings)
   }
 }
 
-fn Model.expect_agreement_within(self, budget: Size) {
-  tidied = readable.tidy(
-    @case.before,
-    @case.after,
-    @case.script,
-    (items, at) => arbitrary_score(items, at, @values),
-    @limit,
-    (items, at) => arbitrary_rule(items, at, @answers),
-    budget,
-  )
-  expect tidied.script == @tidied_within(@case.script, budget)
-}
-
 test "with a budget, tidying agrees with the model on every script of up to five steps" {
-  for size in 0..=5 {
-    for case in cases.all_of_size(size) {
-      Model { case, values: [0], limit: 1 }.expect_agreement_within(2)
-      Model { case, values: [0], limit: 2, answers: [true, false] }.expect_agreement_within(1)
-    }
+  for case in cases.all_up_to(5) {
+    expect_agreement(case, Settings { values: [0], limit: 1, budget: 2 })
+    expect_agreement(case, Settings { values: [0], limit: 2, answers: [true, false], budget: 1 })
   }
 }
 
@@ -288,11 +251,12 @@ test "tidying agrees with the model on long scripts and any budget" (seed: u64) 
   var rng = random.new(seed)
   for _ in 0..3 {
     case = cases.draw(edit rng)
-    values = cases.draw_values(edit rng)
-    answers: List<Bool> = if rng.below(2) == 0 { [true] } else { cases.draw_answers(edit rng) }
-    model = Model { case, values, limit: rng.below(5), answers }
+    var settings = cases.draw_settings(edit rng)
+    if rng.below(2) == 0 { settings.answers = cases.draw_answers(edit rng) }
 
     // Most budgets are too small, and some are just enough.
-    model.expect_agreement_within(rng.below(cost(model.run(case.script).swallows) + 3))
+    full_cost = cost(Model { case, settings }.run(case.script).swallows)
+    settings.budget = rng.below(full_cost + 3)
+    expect_agreement(case, settings)
   }
 }

@@ -1,8 +1,8 @@
 // Tries the rules of NOTES.md on generated scripts and scores, without any of the package's
 // helpers.
 import random
-import readable { Budget, Change, Score }
-import ./cases { Case, Letter, arbitrary_rule, arbitrary_score }
+import readable { Change, Tidied }
+import ./cases { Case, Letter, Settings, arbitrary_score, shifted }
 
 fn Case.applied(self, script: [Change]) -> List<Letter> {
   var items = copy @before
@@ -19,56 +19,52 @@ fn edit_count(script: [Change]) -> Int {
     - script.sum(change => change.start.before + change.start.after)
 }
 
-fn Case.expect_best_positions(self, script: [Change], values: [Score]) {
+fn Case.expect_best_positions(self, script: [Change], settings: Settings) {
   for index, change in script {
     floor = if index == 0 { 0 } else { script[index - 1].end.before }
     ceiling = if index + 1 == script.size { @before.size } else { script[index + 1].start.before }
     expect change.start != change.end and (index == 0 or floor < change.start.before)
 
-    own = @score_at(change, 0, values) else panic("a change can stay where it is")
+    own = @score_at(change, 0, settings.values) else panic("a change can stay where it is")
     for shift in floor - change.start.before..=ceiling - change.end.before {
-      other = @score_at(change, shift, values) else continue
+      other = @score_at(change, shift, settings.values) else continue
+      if not @is_clean(shifted(change, shift), settings) { continue }
+
       expect other < own or (other == own and shift <= 0)
     }
   }
 }
 
-fn Case.expect_rules(self, values: [Score], limit: Size) {
-  tidied = readable.tidy(
-    @before,
-    @after,
-    @script,
-    (items, at) => arbitrary_score(items, at, values),
-    limit,
-  )
+// Tidies the case, checks what has to hold whatever the settings, and returns the answer.
+fn Case.expect_rules(self, settings: Settings) -> Tidied {
+  tidied = @tidied(settings)
   expect @applied(tidied.script) == @after
-  expect tidied.growth == edit_count(tidied.script) - edit_count(@script)
-  expect 0 <= tidied.growth <= 2 * limit * (@script.size - tidied.script.size)
-  @expect_best_positions(tidied.script, values)
+  expect 0 <= tidied.growth == edit_count(tidied.script) - edit_count(@script)
+  for change in tidied.script { expect @is_clean(change, settings) }
+  @expect_best_positions(tidied.script, settings)
 
-  again = readable.tidy(
-    @before,
-    @after,
-    tidied.script,
-    (items, at) => arbitrary_score(items, at, values),
-    limit,
-  )
+  // With no cut rule, all of the growth comes from swallowing.
+  if settings.answers is none {
+    expect tidied.growth <= 2 * settings.limit * (@script.size - tidied.script.size)
+    if settings.budget is some(most) { expect tidied.growth <= most }
+  }
+
+  again = Case { ..self, script: tidied.script }.tidied(settings)
   expect again.script == tidied.script and again.growth == 0
+  tidied
 }
 
 test "the rules hold for every script of up to six steps" {
-  for size in 0..=6 {
-    for case in cases.all_of_size(size) {
-      case.expect_rules([0], 0)
-      case.expect_rules([1, 0, 2, -1, 1], 2)
-    }
+  for case in cases.all_up_to(6) {
+    _ = case.expect_rules(Settings { values: [0], limit: 0 })
+    _ = case.expect_rules(Settings { values: [1, 0, 2, -1, 1], limit: 2 })
   }
 }
 
 test "the rules hold for long scripts and any scores" (seed: u64) {
   var rng = random.new(seed)
   case = cases.draw(edit rng)
-  case.expect_rules(cases.draw_values(edit rng), rng.below(5))
+  _ = case.expect_rules(cases.draw_settings(edit rng))
 }
 
 // Where the changes of a script start and end, in either sequence.
@@ -100,39 +96,12 @@ test "a script that cuts only at good boundaries still does so once it's joined"
   for at in cuts(tidied.script) { expect good.has(at) }
 }
 
-fn Case.tidied(
-  self,
-  script: [Change],
-  values: [Score],
-  limit: Size,
-  answers: [Bool],
-  budget: Budget? = none,
-) -> readable.Tidied {
-  readable.tidy(
-    @before,
-    @after,
-    script,
-    (items, at) => arbitrary_score(items, at, values),
-    limit,
-    (items, at) => arbitrary_rule(items, at, answers),
-    budget,
-  )
-}
-
 test "with any cut rule, the script is correct and clean, and stays as it is" (seed: u64) {
   var rng = random.new(seed)
   case = cases.draw(edit rng)
-  values = cases.draw_values(edit rng)
-  limit = rng.below(5)
-  answers = cases.draw_answers(edit rng)
-
-  tidied = case.tidied(case.script, values, limit, answers)
-  expect case.applied(tidied.script) == case.after
-  expect tidied.growth == edit_count(tidied.script) - edit_count(case.script)
-  for change in tidied.script { expect case.is_clean(change, answers) }
-
-  again = case.tidied(tidied.script, values, limit, answers)
-  expect again.script == tidied.script and again.growth == 0
+  var settings = cases.draw_settings(edit rng)
+  settings.answers = cases.draw_answers(edit rng)
+  _ = case.expect_rules(settings)
 }
 
 // The rule allows little but the cuts that the script has. With nothing swallowed, only widening
@@ -160,32 +129,22 @@ test "a script whose changes are all clean is never widened" (seed: u64) {
 test "with no cut rule, the growth is within the budget, and enough changes nothing" (seed: u64) {
   var rng = random.new(seed)
   case = cases.draw(edit rng)
-  values = cases.draw_values(edit rng)
-  limit = rng.below(5)
-  unlimited = case.tidied(case.script, values, limit, [true])
+  settings = cases.draw_settings(edit rng)
+  unlimited = case.tidied(settings)
 
   for budget in 0..=unlimited.growth + 1 {
-    tidied = case.tidied(case.script, values, limit, [true], budget)
-    expect tidied.growth <= budget
+    tidied = case.expect_rules(Settings { ..settings, budget })
     expect (tidied == unlimited) == (budget >= unlimited.growth)
-    case.expect_best_positions(tidied.script, values)
   }
 }
 
 test "with any budget, the script is correct and clean, and stays as it is" (seed: u64) {
   var rng = random.new(seed)
   case = cases.draw(edit rng)
-  values = cases.draw_values(edit rng)
-  limit = rng.below(5)
-  for answers in [List.filled(1, true), cases.draw_answers(edit rng)] {
-    for budget in 0..20 {
-      tidied = case.tidied(case.script, values, limit, answers, budget)
-      expect case.applied(tidied.script) == case.after
-      expect tidied.growth == edit_count(tidied.script) - edit_count(case.script)
-      for change in tidied.script { expect case.is_clean(change, answers) }
-
-      again = case.tidied(tidied.script, values, limit, answers, budget)
-      expect again.script == tidied.script and again.growth == 0
-    }
+  settings = cases.draw_settings(edit rng)
+  answers = cases.draw_answers(edit rng)
+  for budget in 0..20 {
+    _ = case.expect_rules(Settings { ..settings, budget })
+    _ = case.expect_rules(Settings { ..settings, answers, budget })
   }
 }
