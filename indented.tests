@@ -1,5 +1,98 @@
+// Texts are written as rows, with " / " between them. A row that starts with + is added, and one
+// that starts with - is removed.
 import random
 import ./readable { Change, Position, Score }
+
+fn rows_of(text: Str) -> List<Str> { text.split_text(" / ").list() }
+
+// Indents a line by `margin`, unless it's empty.
+fn with_margin(line: Str, margin: Str) -> Text {
+  if line.is_empty() { "" } else { "{margin}{line}" }
+}
+
+// Scores the boundary that has " | " in place of " / ", with every line `depth` columns deeper.
+fn score_at_bar(text: Str, depth: Size = 0) -> Score {
+  (above, _) = text.cut_text(" | ")
+  lines = rows_of(text.replace(" | ", " / ")).map(row => with_margin(row, " ".repeat(depth)))
+  by_line(lines.map(line => line[..]), rows_of(above).size)
+}
+
+// Two texts, and a script that has a change for each row that's added or removed.
+data Example { before: List<Str> = [], after: List<Str> = [], script: List<Change> = [] }
+
+fn parse(text: Str) -> Example {
+  var example = Example {}
+  for row in rows_of(text) {
+    (is_added, is_removed) = (row.starts_with("+"), row.starts_with("-"))
+    line = if is_added or is_removed { row[1..] } else { row }
+    start = Position { before: example.before.size, after: example.after.size }
+    if not is_added { example.before.push(line) }
+    if not is_removed { example.after.push(line) }
+    end = Position { before: example.before.size, after: example.after.size }
+    if is_added or is_removed { example.script.push(Change { start, end }) }
+  }
+
+  example
+}
+
+fn Example.marked(self, script: [Change]) -> Text {
+  rows = readable.pieces(@before, @after, script).flat_map(piece => match piece {
+    :kept(lines) => lines.map(line => "{line}")
+    :removed(lines) => lines.map(line => "-{line}")
+    :added(lines) => lines.map(line => "+{line}")
+  })
+
+  rows.join(" / ")
+}
+
+fn tidied(text: Str) -> Text {
+  example = parse(text)
+  example.marked(readable.tidy(example.before, example.after, example.script, by_line).script)
+}
+
+// Puts `mark` on `count` of the lines, from `start` on.
+fn with_marks(lines: [Text], mark: Str, start: Size, count: Size) -> Text {
+  List
+    .filled_by(lines.size, i => "{if start <= i < start + count { mark } else { "" }}{lines[i]}")
+    .join(" / ")
+}
+
+const all_margins: List<Text> = ["", "    ", "\t\t", " ".repeat(200)]
+
+// Checks that the added rows come out as the one change, wherever a source had slid it. That goes
+// for the removal that undoes it too, and with each of the margins.
+fn expect_shown_whole(text: Str, margins: [Text] = all_margins) {
+  rows = rows_of(text)
+  right = rows.find_where(row => row.starts_with("+")) else panic("a row is new")
+  count = rows.count(row => row.starts_with("+"))
+  for margin in margins {
+    lines = rows.map(row => with_margin(row.trim_prefix("+"), margin))
+    kept = lines[..right] + lines[right + count..]
+    for start in 0..=kept.size {
+      if lines[..start] + lines[start + count..] != kept { continue }
+
+      for mark in ["+", "-"] {
+        expect tidied(with_marks(lines, mark, start, count))
+          == with_marks(lines, mark, right, count)
+      }
+    }
+  }
+}
+
+// Checks that a new block keeps its own `line`, though the block above ends with the same one. It's
+// tried on very many lines, so it has fewer margins.
+fn expect_closing_line(line: Str) {
+  expect_shown_whole("a /   1 / {line} / +b / +  1 / +{line} / c", margins: ["", "\t"])
+}
+
+// Checks that a line closes nothing, and so scores as any other statement does.
+fn expect_plain_statement(line: Str) {
+  expect boundary("a()", line) == :between_siblings
+  for at in 0..=4 {
+    expect by_line(rows_of("if a then /   x / {line} / stop"), at)
+      == by_line(rows_of("if a then /   x / y = 1 / stop"), at)
+  }
+}
 
 test boundary {
   "    pass", "def b():"   => :after_block
@@ -23,8 +116,7 @@ test "each line that starts a block's next branch is known" {
 }
 
 test "a line that only starts like a closing word closes nothing" {
-  expect boundary("a()", each("elsewhere()", "eliform()", "exception()", "file()", "done = 1"))
-    == :between_siblings
+  expect_plain_statement(each("elsewhere()", "eliform()", "exception()", "file()", "done = 1"))
 }
 
 test "a closing word that's used as a name closes nothing" {
@@ -38,7 +130,7 @@ test "a closing word that's used as a name closes nothing" {
     "end |= 1",
     "fi.close()",
   )
-  expect boundary("a()", line) == :between_siblings
+  expect_plain_statement(line)
 }
 
 test indentation {
@@ -49,21 +141,14 @@ test indentation {
   "\t \t a"    => 17
 }
 
-// Scores the boundary at the bar. A slash separates other lines, and ~ stands for a margin.
-fn score_at_bar(text: Str, margin: Size = 0) -> Score {
-  (above, _) = text.cut('|')
-  lines = text.replace("~", " ".repeat(margin)).replace("|", "\n").replace("/", "\n")
-  by_line(lines.split('\n').list(), above.count("/") + 1)
-}
-
 // One boundary of each kind, from the best to the worst. The first four are beside a blank line.
 const best_first: List<Text> = [
-  "~ a/|~b", "~ a|/~b", "~a/|~b", "~a|/~b", "~ a|~b", "~ }|~}", "~a|~b", "~a|~ b",
+  " a /  | b", " a |  / b", "a /  | b", "a |  / b", " a | b", " } | }", "a | b", "a |  b",
 ]
 
 test "each kind of boundary scores more than the next, however much deeper it is" {
   for i in 1..best_first.size {
-    expect score_at_bar(best_first[i - 1], margin: 500) > score_at_bar(best_first[i])
+    expect score_at_bar(best_first[i - 1], depth: 500) > score_at_bar(best_first[i])
   }
 }
 
@@ -72,25 +157,25 @@ test "the edges of the text score best" {
 }
 
 test "cutting a block from its header or its closing line is awkward, and nothing else is" {
-  margin = each(0, 4, 500)
-  for text in ["~a|~ b", "~ a|~}"] { expect score_at_bar(text, margin) <= 0 }
-  for text in ["~ a|~b", "~ }|~}", "~ a|~else", "~a|~b", "~a/|~ b", "~ a|/~}"] {
-    expect score_at_bar(text, margin) > 0
+  depth = each(0, 4, 500)
+  for text in ["a |  b", " a | }"] { expect score_at_bar(text, depth) <= 0 }
+  for text in [" a | b", " } | }", " a | else", "a | b", "a /  |  b", " a |  / }"] {
+    expect score_at_bar(text, depth) > 0
   }
 }
 
 test "only the 16 lines on each side of a boundary count" {
-  expect score_at_bar(" a{"/".repeat(15)}|b") == score_at_bar(" a/|b")
-  expect score_at_bar(" a{"/".repeat(16)}|b") == score_at_bar("a/|b")
-  expect score_at_bar("a|{"/".repeat(15)} b") == score_at_bar("a|/ b")
-  expect score_at_bar("a|{"/".repeat(16)} b") == score_at_bar("a|/b")
+  expect score_at_bar(" a{" / ".repeat(15)} | b") == score_at_bar(" a /  | b")
+  expect score_at_bar(" a{" / ".repeat(16)} | b") == score_at_bar("a /  | b")
+  expect score_at_bar("a | {" / ".repeat(15)} b") == score_at_bar("a |  /  b")
+  expect score_at_bar("a | {" / ".repeat(16)} b") == score_at_bar("a |  / b")
 }
 
 test "a deeper boundary scores less, but depth never makes one awkward" {
   deep = " ".repeat(500) + "a"
   expect by_line(["a", "b"], 1) > by_line([" a", " b"], 1)
   for depth in 0..99 {
-    expect score_at_bar("~a|~b", depth) > score_at_bar("~a|~b", depth + 1)
+    expect score_at_bar("a | b", depth) > score_at_bar("a | b", depth + 1)
   }
 
   expect by_line([deep[..], deep[..]], 1) > 0
@@ -101,45 +186,12 @@ test "a text of blank lines has only natural boundaries" {
   expect by_line(lines, each(0..=50)) > 0
 }
 
-// Tidies a diff whose lines start with a space, - or +, and returns the new first column.
-fn tidied_marks(rows: [Str]) -> Text {
-  var before = List<Str>(), after = List<Str>(), script = List<Change>()
-  for row in rows {
-    start = Position { before: before.size, after: after.size }
-    if row[0] != '+' { before.push(row[1..]) }
-    if row[0] != '-' { after.push(row[1..]) }
-    end = Position { before: before.size, after: after.size }
-    if row[0] != ' ' { script.push(Change { start, end }) }
-  }
-
-  var marks = "", done = 0
-  for change in readable.tidy(before, after, script, by_line).script {
-    marks.add(" ".repeat(change.start.before - done))
-    marks.add("-".repeat(change.removed_count()) + "+".repeat(change.added_count()))
-    done = change.end.before
-  }
-
-  marks + " ".repeat(before.size - done)
-}
-
-// Tidies a script that adds `count` of the lines, from `start` on.
-fn tidied_addition(lines: [Text], start: Size, count: Size) -> Text {
-  rows = List.filled_by(
-    lines.size,
-    i => "{if start <= i < start + count { "+" } else { " " }}{lines[i]}",
-  )
-  tidied_marks(rows.map(row => row[..]))
-}
-
 test "a new function gets its own closing brace" {
-  expect tidied_marks([" f \{", "   1", "+}", "+", "+g \{", "+  2", " }"]) == "   ++++"
+  expect_shown_whole(`f { /   1 / } / + / +g { / +  2 / +}`)
 }
 
 test "a new block gets its own closing word, though a bracket follows the word" {
-  rows: List<Str> = [
-    " it(a, function()", "   1", " end)", "+it(b, function()", "+  2", "+end)", " run()",
-  ]
-  expect tidied_marks(rows) == "   +++ "
+  expect_shown_whole("it(a, function() /   1 / end) / +it(b, function() / +  2 / +end) / run()")
 }
 
 test "a new block is shown whole, however its last line goes on, and wherever its source put it" {
@@ -161,10 +213,7 @@ test "a new block is shown whole, however its last line goes on, and wherever it
     " >> out",
     " | sort",
   )
-  margin = each("", "\t")
-  lines = ["a", "  1", "{closer}{rest}", "b", "  1", "{closer}{rest}", "c"]
-  expect tidied_addition(lines.map(line => "{margin}{line}"), start: each(1..=3), count: 3)
-    == "   +++ "
+  expect_closing_line("{closer}{rest}")
 }
 
 test "a new block gets its own end if, however that's spelled" {
@@ -179,8 +228,7 @@ test "a new block gets its own end if, however that's spelled" {
     "END;",
     "#endif // DEBUG",
   )
-  lines: List<Text> = ["start", "if a then", "  x", closer, "if b then", "  y", closer, "stop"]
-  expect tidied_addition(lines, start: each(4, 3), count: 3) == "    +++ "
+  expect_shown_whole("start / if a then /   x / {closer} / +if b then / +  y / +{closer} / stop")
 }
 
 const kinds_of_block = "if for foreach while do loop case select function sub module"
@@ -189,35 +237,26 @@ fn in_any_case(text: Str, edit rng: random.Rng) -> Text {
   text.char_list().map(c => if rng.below(2) == 0 { "{c}" } else { "{c}".upper_ascii() }).join("")
 }
 
-fn expect_shown_whole(closer: Str) {
-  for margin in ["", "\t"] {
-    lines = ["a", "  1", closer, "b", "  1", closer, "c"].map(line => "{margin}{line}")
-    for start in 1..=3 { expect tidied_addition(lines, start, count: 3) == "   +++ " }
-  }
-}
-
 test "a new block is shown whole, whichever kind of end it has, in any letter case" (seed: u64) {
   var rng = random.new(seed)
   for rest in ["", "\r\n", ";", " ;", ")", "()", " outer;", " = 5", " // note", "-1", "…"] {
-    expect_shown_whole("#endif{rest}")
+    expect_closing_line("#endif{rest}")
     for kind in kinds_of_block.words() {
       gap = ["", " ", "   ", "\t"][rng.below(4)]
-      expect_shown_whole(in_any_case("end{gap}{kind}", edit rng) + rest)
+      expect_closing_line(in_any_case("end{gap}{kind}", edit rng) + rest)
     }
   }
 
   for rest in ["", "\r\n", ";", ")", ",", "  # note", " -- note", " > out"] {
-    expect_shown_whole(in_any_case("end", edit rng) + rest)
+    expect_closing_line(in_any_case("end", edit rng) + rest)
   }
 }
 
 test "a longer word than end if, or than any other such end, closes nothing" {
   rest = each("x", "S", "2", "_", "_count = 1", "é", "名", "٣")
-  expect boundary("a()", "#endif{rest}") == :between_siblings
+  expect_plain_statement("#endif{rest}")
   for kind in kinds_of_block.words() {
-    for start in ["end", "END "] {
-      expect boundary("a()", "{start}{kind}{rest}") == :between_siblings
-    }
+    for start in ["end", "END "] { expect_plain_statement("{start}{kind}{rest}") }
   }
 }
 
@@ -235,93 +274,48 @@ test "other conventions for closing a block aren't known" {
     "x end if",
     "ené",
   )
-  expect boundary("a()", line) == :between_siblings
+  expect_plain_statement(line)
 }
 
 test "a line that only starts like end if scores as any other statement does" {
   line = each("endpoint = 5", "endif_count += 1", "end format", "End of story", "END = 5")
-  at = each(0..=4)
-  expect by_line(["if a then", "  x", line, "stop"], at)
-    == by_line(["if a then", "  x", "y = 1", "stop"], at)
+  expect_plain_statement(line)
 }
 
 test "a new first method gets its own decorator" {
-  rows: List<Str> = [
-    " class A:", "   @cached", "+  def b():", "+    1", "+", "+  @cached", "   def a():",
-  ]
-  expect tidied_marks(rows) == " ++++  "
+  expect_shown_whole("class A: / +  @cached / +  def b(): / +    1 / + /   @cached /   def a():")
 }
 
 test "a blank line between functions beats one inside a function" {
-  rows: List<Str> = [
-    " def a():", "   1", " ", "-  return", "-", "-def b():", "-  2", "-", "   return", " ", " c",
-  ]
-  expect tidied_marks(rows) == "     ----- "
+  expect_shown_whole("def a(): /   1 /  /   return /  / +def b(): / +  2 / + / +  return / + / c")
 }
 
-test "a removed list item goes whole, with no blank lines to help" {
-  rows: List<Str> = [" [", "   \{", "-    1", "-  },", "-  \{", "     2", "   },", " ]"]
-  expect tidied_marks(rows) == " ---    "
+test "a list item is added or removed whole, with no blank lines to help" {
+  expect_shown_whole(`[ / +  { / +    1 / +  }, /   { /     2 /   }, / ]`)
 }
 
 test "a new last method isn't merged with an edit just above it" {
-  rows: List<Str> = [
-    " A \{",
-    "   f \{",
-    "-    1",
-    "+    2",
-    "   }",
-    "+",
-    "+  g \{",
-    "+    3",
-    "+  }",
-    " }",
-  ]
-  expect tidied_marks(rows) == "  -+ ++++ "
+  text = `A { /   f { / -    1 / +    2 /   } / + / +  g { / +    3 / +  } / }`
+  expect tidied(text) == text
 }
 
 test "a brace between two rewrites is swallowed, but a statement isn't" {
-  expect tidied_marks(["-  a", "+  b", " }", "-c", "+d"]) == "---+++"
-  expect tidied_marks(["-a", "+b", " keep()", "-c", "+d"]) == "-+ -+"
+  expect tidied("-  a / +  b / } / -c / +d") == "-  a / -} / -c / +  b / +} / +d"
+  expect tidied("-a / +b / keep() / -c / +d") == "-a / +b / keep() / -c / +d"
 }
-
-// Checks that the rows which start with + come out as the one change, wherever a source had slid
-// it. That goes for the removal that undoes it too, and at any depth.
-fn expect_right_answer(rows: [Text]) {
-  right = rows.find_where(row => row.starts_with("+")) else panic("a row is new")
-  count = rows.count(row => row.starts_with("+"))
-  for margin in ["", "    ", "\t\t", " ".repeat(200)] {
-    lines = rows.map(row => "{margin}{row.trim_prefix("+")}")
-    kept = lines[..right] + lines[right + count..]
-    for start in 0..=kept.size {
-      if lines[..start] + lines[start + count..] != kept { continue }
-
-      for mark in ["+", "-"] {
-        given = List.filled_by(
-          lines.size,
-          i => "{if start <= i < start + count { mark } else { " " }}{lines[i]}",
-        )
-        expect tidied_marks(given.map(row => row[..]))
-          == " ".repeat(right) + mark.repeat(count) + " ".repeat(kept.size - right)
-      }
-    }
-  }
-}
-
-fn rows_of(text: Str) -> List<Text> { text.split_text(" / ").map(row => Text(row)) }
 
 test "a new try gets its own finally, with nothing after the word" {
   word = each("finally", "except", "else")
   block = "  try /     A; /   {word} /     Close; /   end;"
   new_block = "+  try / +    B; / +  {word} / +    Close; / +  end;"
-  expect_right_answer(rows_of("begin / {block} / {new_block} / end;"))
+  expect_shown_whole("begin / {block} / {new_block} / end;")
 }
 
 test "a new try gets its own finally, with a brace after the word" {
   line = each(`finally {`, `else{`, `else {`)
   block = "  try \{ /     A(); /   } /   {line} /     Close(); /   }"
   new_block = "+  try \{ / +    B(); / +  } / +  {line} / +    Close(); / +  }"
-  expect_right_answer(rows_of("f() \{ / {block} / {new_block} / }"))
+  expect_shown_whole("f() \{ / {block} / {new_block} / }")
 }
 
 fn pick(choices: [Text], edit rng: random.Rng) -> Text { choices[rng.below(choices.size)] }
@@ -347,7 +341,7 @@ fn draw_part(header: Str, edit rng: random.Rng) -> List<Text> {
 
 // Puts the rows in an outer block, with the middle ones marked as new. After them may come more of
 // that block, its next branch, its closing line, a line outside it, or the end of the text.
-fn in_outer_block(above: [Text], added: [Text], below: [Text], edit rng: random.Rng) -> List<Text> {
+fn in_outer_block(above: [Text], added: [Text], below: [Text], edit rng: random.Rng) -> Text {
   var rows: List<Text> = ["try"]
   rows.append(above.map(line => "  {line}"))
   rows.append(added.map(line => "+  {line}"))
@@ -356,7 +350,7 @@ fn in_outer_block(above: [Text], added: [Text], below: [Text], edit rng: random.
     rows.push(pick(["  next()", "finally:", "}", "next()"], edit rng))
   }
 
-  rows
+  rows.join(" / ")
 }
 
 test "a new block is shown whole, whichever branch it shares with the block above" (seed: u64) {
@@ -366,20 +360,21 @@ test "a new block is shown whole, whichever branch it shares with the block abov
     if rng.below(2) == 0 { shared_end.push(pick(["}", "end;", "fi"], edit rng)) }
     above = draw_part("if a", edit rng) + shared_end
     added = draw_part("if c", edit rng) + shared_end
-    expect_right_answer(in_outer_block(above, added, [], edit rng))
+    expect_shown_whole(in_outer_block(above, added, [], edit rng))
   }
 }
 
 test "a keyword starts a branch however it's followed, and a longer word doesn't" {
-  at = each(0..=4)
   for line in keyword_branches {
-    expect by_line(["try", "  x", line, "  y"], at) == by_line(["try", "  x", "else:", "  y"], at)
+    for at in 0..=4 {
+      expect by_line(rows_of("try /   x / {line} /   y"), at)
+        == by_line(rows_of("try /   x / else: /   y"), at)
+    }
   }
 
   for word in ["else", "elif", "except", "finally"] {
     for rest in ["where()", "_count = 1", "2", "é", ".run()", "[0] = 1", "=1"] {
-      expect by_line(["try", "  x", "{word}{rest}", "z"], at)
-        == by_line(["try", "  x", "y = 1", "z"], at)
+      expect_plain_statement("{word}{rest}")
     }
   }
 }
@@ -392,7 +387,7 @@ test "a new branch doesn't start with the last line of the one above" {
     `if (a) { /   x(); /   log(); / +} else { / +  y(); / +  log(); / }`,
     `try { /   x(); / } catch (A e) { /   a(); /   log(); / +} catch (B e) { / +  b(); / +  log(); / }`,
   )
-  expect_right_answer(rows_of(text))
+  expect_shown_whole(text)
 }
 
 test "a new block doesn't start with the else of the one above" {
@@ -400,7 +395,7 @@ test "a new block doesn't start with the else of the one above" {
     `f() { /   if (a) /     x(); /   else /     z(); / +  if (b) / +    y(); / +  else / +    z(); / }`,
     `try: /   if a: /     x() /   else: /     z() / +  if b: / +    y() / +  else: / +    z() / finally: /   w()`,
   )
-  expect_right_answer(rows_of(text))
+  expect_shown_whole(text)
 }
 
 test "a new branch of plain statements is shown whole, wherever it is in its block" (seed: u64) {
@@ -415,14 +410,14 @@ test "a new branch of plain statements is shown whole, wherever it is in its blo
     added = draw_part(headers[1], edit rng)
     if rng.below(2) == 0 { below.append(draw_part(headers[2], edit rng)) }
     if rng.below(2) == 0 { below.push(pick(["}", "end;", "fi"], edit rng)) }
-    expect_right_answer(in_outer_block(above, added, below, edit rng))
+    expect_shown_whole(in_outer_block(above, added, below, edit rng))
   }
 }
 
 test "a new branch that ends with a closed block isn't slid to a branch inside that" {
   inner = "  if c; then /     x /   else /     log /   fi"
   new_inner = "+  if d; then / +    y / +  else / +    log / +  fi"
-  expect_right_answer(rows_of("if a; then / {inner} / +elif b; then / {new_inner} / fi"))
+  expect_shown_whole("if a; then / {inner} / +elif b; then / {new_inner} / fi")
 }
 
 test "a new loop gets its own done, with no space in the redirection after it" {
@@ -437,16 +432,9 @@ test "a new loop gets its own done, with no space in the redirection after it" {
     "fi >&2",
     "end --note",
   )
-  expect_right_answer(
-    rows_of("start / for a in 1 2; do /   x / {line} / +for b in 1 2; do / +  y / +{line} / stop")
+  expect_shown_whole(
+    "start / for a in 1 2; do /   x / {line} / +for b in 1 2; do / +  y / +{line} / stop"
   )
-}
-
-fn expect_plain_statement(line: Str) {
-  for at in 0..=4 {
-    expect by_line(["if a then", "  x", line, "stop"], at)
-      == by_line(["if a then", "  x", "y = 1", "stop"], at)
-  }
 }
 
 test "a name that's spelled like a keyword scores as any other statement does" {
@@ -487,7 +475,7 @@ fn draw_trailer(edit rng: random.Rng) -> Text {
 test "a new block is shown whole, whatever redirection, pipe or comment ends it" (seed: u64) {
   var rng = random.new(seed)
   for _ in 0..20 {
-    expect_shown_whole(pick(block_ends, edit rng) + draw_trailer(edit rng))
+    expect_closing_line(pick(block_ends, edit rng) + draw_trailer(edit rng))
   }
 }
 
