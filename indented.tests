@@ -3,6 +3,8 @@
 import random
 import ./readable { Change, Position, Score }
 
+// ---- The notation, and the checks that the tests share ----
+
 fn rows_of(text: Str) -> List<Str> { text.split_text(" / ").list() }
 
 // Indents a line by `margin`, unless it's empty.
@@ -94,6 +96,10 @@ fn expect_plain_statement(line: Str) {
   }
 }
 
+fn pick(choices: [Text], edit rng: random.Rng) -> Text { choices[rng.below(choices.size)] }
+
+// ---- How boundaries are classed and scored ----
+
 test boundary {
   "    pass", "def b():"   => :after_block
   "}\r\n", "next()\r\n"    => :after_block
@@ -103,34 +109,6 @@ test boundary {
   "if a:", "\tb()"         => :after_header
   "  <p>Hi</p>", "</div>"  => :before_closer
   "  a()", "else:"         => :before_branch
-}
-
-test "each line that closes a block is known" {
-  line = each("}", "})", ")", "],", "</p>", "end", "fi", "done", "esac", "else;", "} while (a);")
-  expect boundary("  a()", line) == :before_closer
-}
-
-test "each line that starts a block's next branch is known" {
-  line = each(`else {`, "elif b:", "except E:", "else", "else:", "except:", "finally:", `} else {`)
-  expect boundary("  a()", line) == :before_branch
-}
-
-test "a line that only starts like a closing word closes nothing" {
-  expect_plain_statement(each("elsewhere()", "eliform()", "exception()", "file()", "done = 1"))
-}
-
-test "a closing word that's used as a name closes nothing" {
-  line = each(
-    "done()",
-    "done <- true",
-    "done: true",
-    "end--",
-    "end -= 1",
-    "end >= 0",
-    "end |= 1",
-    "fi.close()",
-  )
-  expect_plain_statement(line)
 }
 
 test indentation {
@@ -186,8 +164,11 @@ test "a text of blank lines has only natural boundaries" {
   expect by_line(lines, each(0..=50)) > 0
 }
 
-test "a new function gets its own closing brace" {
-  expect_shown_whole(`f { /   1 / } / + / +g { / +  2 / +}`)
+// ---- Lines that close a block ----
+
+test "each line that closes a block is known" {
+  line = each("}", "})", ")", "],", "</p>", "end", "fi", "done", "esac", "else;", "} while (a);")
+  expect boundary("  a()", line) == :before_closer
 }
 
 test "a new block gets its own closing word, though a bracket follows the word" {
@@ -252,11 +233,145 @@ test "a new block is shown whole, whichever kind of end it has, in any letter ca
   }
 }
 
+test "a new loop gets its own done, with no space in the redirection after it" {
+  line = each(
+    "done >/dev/null",
+    `done <"$f"`,
+    "done >>log",
+    "done 2>&1",
+    "done 2> /dev/null",
+    "done <<EOF",
+    "done|sort",
+    "fi >&2",
+    "end --note",
+  )
+  expect_shown_whole(
+    "start / for a in 1 2; do /   x / {line} / +for b in 1 2; do / +  y / +{line} / stop"
+  )
+}
+
+const block_ends: List<Text> = ["done", "fi", "esac", "end", "END"]
+const gaps: List<Text> = ["", " ", "  ", "\t"]
+
+// The operators that Bash's manual gives for redirections.
+const redirections = "< > >| >> << <<- <<< <& >& <&- >&- <>"
+
+// A redirection, a pipe or a comment, with any spacing that leaves it one.
+fn draw_trailer(edit rng: random.Rng) -> Text {
+  (left, right) = (pick(gaps, edit rng), pick(gaps, edit rng))
+  target = pick(["log", "/dev/null", `"$f"`, "1", "'EOF'", "$(cmd)"], edit rng)
+  redirection = pick(redirections.words().map(word => Text(word)), edit rng)
+  match rng.below(5) {
+    0 => "{left}{redirection}{right}{target}"
+    1 => "{left} {rng.below(12)}{redirection}{right}{target}"
+    2 => "{left}{pick(["&>", "&>>"], edit rng)}{right}{target}"
+    3 => "{left}{pick(["|", "|&"], edit rng)}{right}{pick(["sort", ""], edit rng)}"
+    else => "{left}{pick([" --", "\t--", "-- ", "--\t"], edit rng)}{right}note"
+  }
+}
+
+test "a new block is shown whole, whatever redirection, pipe or comment ends it" (seed: u64) {
+  var rng = random.new(seed)
+  for _ in 0..20 {
+    expect_closing_line(pick(block_ends, edit rng) + draw_trailer(edit rng))
+  }
+}
+
+// ---- Lines that start a branch ----
+
+test "each line that starts a block's next branch is known" {
+  line = each(`else {`, "elif b:", "except E:", "else", "else:", "except:", "finally:", `} else {`)
+  expect boundary("  a()", line) == :before_branch
+}
+
+// Every kind of line that starts a branch with a keyword.
+const keyword_branches: List<Text> = "else elif except finally".words()
+  .list()
+  .flat_map(
+    word => ["", "\r\n", " b", "\tb", ":", ":  # note", "(b):", `{`, ` {`].map(
+      rest => "{word}{rest}"
+    )
+  )
+
+const all_branches: List<Text> =
+  keyword_branches + [`} else {`, `}else{`, `} catch (E e) {`, `}, {`, "} else \{\r\n"]
+
+test "a keyword starts a branch however it's followed" {
+  for line in keyword_branches {
+    for at in 0..=4 {
+      expect by_line(rows_of("try /   x / {line} /   y"), at)
+        == by_line(rows_of("try /   x / else: /   y"), at)
+    }
+  }
+}
+
+// ---- Lines that close nothing, though they look as if they might ----
+
+test "a line that only starts like a closing word closes nothing" {
+  expect_plain_statement(each("elsewhere()", "eliform()", "exception()", "file()", "done = 1"))
+}
+
+test "a closing word that's used as a name closes nothing" {
+  line = each(
+    "done()",
+    "done <- true",
+    "done: true",
+    "end--",
+    "end -= 1",
+    "end >= 0",
+    "end |= 1",
+    "fi.close()",
+  )
+  expect_plain_statement(line)
+}
+
+test "a name that's spelled like a keyword scores as any other statement does" {
+  expect_plain_statement(
+    each(
+      "done = 1",
+      "done <- true",
+      "end >= 0",
+      "end |= 1",
+      "end--",
+      "elsewhere()",
+      "except_count = 1",
+      "finally_run()",
+    )
+  )
+}
+
+test "a closing word is just a name before any other operator, however that's spaced" {
+  for word in block_ends {
+    for gap in gaps {
+      for operator in "= == <= >= <=> <- <<= >>= >>>= |= || ||= && &= & - -= -> +".words() {
+        for operand in ["1", " 1"] { expect_plain_statement("{word}{gap}{operator}{operand}") }
+      }
+
+      for rest in ["2", "2 > 1", "2>=1", "2|1"] { expect_plain_statement("{word}{gap}{rest}") }
+    }
+
+    for rest in ["--", "--;", "--\r\n", "--)", "2>1"] { expect_plain_statement("{word}{rest}") }
+  }
+}
+
+test "a line that only starts like end if scores as any other statement does" {
+  line = each("endpoint = 5", "endif_count += 1", "end format", "End of story", "END = 5")
+  expect_plain_statement(line)
+}
+
 test "a longer word than end if, or than any other such end, closes nothing" {
   rest = each("x", "S", "2", "_", "_count = 1", "é", "名", "٣")
   expect_plain_statement("#endif{rest}")
   for kind in kinds_of_block.words() {
     for start in ["end", "END "] { expect_plain_statement("{start}{kind}{rest}") }
+  }
+}
+
+test "a longer word than else, or than any other such keyword, starts no branch" {
+  for word in ["else", "elif", "except", "finally"] {
+    for rest in ["where()", "_count = 1", "2", "é", ".run()", "[0] = 1", "=1"] {
+      expect_plain_statement("{word}{rest}")
+    }
   }
 }
 
@@ -277,9 +392,10 @@ test "other conventions for closing a block aren't known" {
   expect_plain_statement(line)
 }
 
-test "a line that only starts like end if scores as any other statement does" {
-  line = each("endpoint = 5", "endif_count += 1", "end format", "End of story", "END = 5")
-  expect_plain_statement(line)
+// ---- Where a new block goes ----
+
+test "a new function gets its own closing brace" {
+  expect_shown_whole(`f { /   1 / } / + / +g { / +  2 / +}`)
 }
 
 test "a new first method gets its own decorator" {
@@ -292,16 +408,6 @@ test "a blank line between functions beats one inside a function" {
 
 test "a list item is added or removed whole, with no blank lines to help" {
   expect_shown_whole(`[ / +  { / +    1 / +  }, /   { /     2 /   }, / ]`)
-}
-
-test "a new last method isn't merged with an edit just above it" {
-  text = `A { /   f { / -    1 / +    2 /   } / + / +  g { / +    3 / +  } / }`
-  expect tidied(text) == text
-}
-
-test "a brace between two rewrites is swallowed, but a statement isn't" {
-  expect tidied("-  a / +  b / } / -c / +d") == "-  a / -} / -c / +  b / +} / +d"
-  expect tidied("-a / +b / keep() / -c / +d") == "-a / +b / keep() / -c / +d"
 }
 
 test "a new try gets its own finally, with nothing after the word" {
@@ -318,19 +424,13 @@ test "a new try gets its own finally, with a brace after the word" {
   expect_shown_whole("f() \{ / {block} / {new_block} / }")
 }
 
-fn pick(choices: [Text], edit rng: random.Rng) -> Text { choices[rng.below(choices.size)] }
-
-// Every kind of line that starts a branch with a keyword.
-const keyword_branches: List<Text> = "else elif except finally".words()
-  .list()
-  .flat_map(
-    word => ["", "\r\n", " b", "\tb", ":", ":  # note", "(b):", `{`, ` {`].map(
-      rest => "{word}{rest}"
-    )
+test "a new block doesn't start with the else of the one above" {
+  text = each(
+    `f() { /   if (a) /     x(); /   else /     z(); / +  if (b) / +    y(); / +  else / +    z(); / }`,
+    `try: /   if a: /     x() /   else: /     z() / +  if b: / +    y() / +  else: / +    z() / finally: /   w()`,
   )
-
-const all_branches: List<Text> =
-  keyword_branches + [`} else {`, `}else{`, `} catch (E e) {`, `}, {`, "} else \{\r\n"]
+  expect_shown_whole(text)
+}
 
 // A header and its statements. With so few statements to draw from, bodies often end alike.
 fn draw_part(header: Str, edit rng: random.Rng) -> List<Text> {
@@ -364,20 +464,7 @@ test "a new block is shown whole, whichever branch it shares with the block abov
   }
 }
 
-test "a keyword starts a branch however it's followed, and a longer word doesn't" {
-  for line in keyword_branches {
-    for at in 0..=4 {
-      expect by_line(rows_of("try /   x / {line} /   y"), at)
-        == by_line(rows_of("try /   x / else: /   y"), at)
-    }
-  }
-
-  for word in ["else", "elif", "except", "finally"] {
-    for rest in ["where()", "_count = 1", "2", "é", ".run()", "[0] = 1", "=1"] {
-      expect_plain_statement("{word}{rest}")
-    }
-  }
-}
+// ---- Where a new branch goes ----
 
 test "a new branch doesn't start with the last line of the one above" {
   text = each(
@@ -386,14 +473,6 @@ test "a new branch doesn't start with the last line of the one above" {
     `if a; then /   x /   log / +elif b; then / +  y / +  log / fi`,
     `if (a) { /   x(); /   log(); / +} else { / +  y(); / +  log(); / }`,
     `try { /   x(); / } catch (A e) { /   a(); /   log(); / +} catch (B e) { / +  b(); / +  log(); / }`,
-  )
-  expect_shown_whole(text)
-}
-
-test "a new block doesn't start with the else of the one above" {
-  text = each(
-    `f() { /   if (a) /     x(); /   else /     z(); / +  if (b) / +    y(); / +  else / +    z(); / }`,
-    `try: /   if a: /     x() /   else: /     z() / +  if b: / +    y() / +  else: / +    z() / finally: /   w()`,
   )
   expect_shown_whole(text)
 }
@@ -420,75 +499,14 @@ test "a new branch that ends with a closed block isn't slid to a branch inside t
   expect_shown_whole("if a; then / {inner} / +elif b; then / {new_inner} / fi")
 }
 
-test "a new loop gets its own done, with no space in the redirection after it" {
-  line = each(
-    "done >/dev/null",
-    `done <"$f"`,
-    "done >>log",
-    "done 2>&1",
-    "done 2> /dev/null",
-    "done <<EOF",
-    "done|sort",
-    "fi >&2",
-    "end --note",
-  )
-  expect_shown_whole(
-    "start / for a in 1 2; do /   x / {line} / +for b in 1 2; do / +  y / +{line} / stop"
-  )
+// ---- What's swallowed ----
+
+test "a new last method isn't merged with an edit just above it" {
+  text = `A { /   f { / -    1 / +    2 /   } / + / +  g { / +    3 / +  } / }`
+  expect tidied(text) == text
 }
 
-test "a name that's spelled like a keyword scores as any other statement does" {
-  expect_plain_statement(
-    each(
-      "done = 1",
-      "done <- true",
-      "end >= 0",
-      "end |= 1",
-      "end--",
-      "elsewhere()",
-      "except_count = 1",
-      "finally_run()",
-    )
-  )
-}
-
-const block_ends: List<Text> = ["done", "fi", "esac", "end", "END"]
-const gaps: List<Text> = ["", " ", "  ", "\t"]
-
-// The operators that Bash's manual gives for redirections.
-const redirections = "< > >| >> << <<- <<< <& >& <&- >&- <>"
-
-// A redirection, a pipe or a comment, with any spacing that leaves it one.
-fn draw_trailer(edit rng: random.Rng) -> Text {
-  (left, right) = (pick(gaps, edit rng), pick(gaps, edit rng))
-  target = pick(["log", "/dev/null", `"$f"`, "1", "'EOF'", "$(cmd)"], edit rng)
-  redirection = pick(redirections.words().map(word => Text(word)), edit rng)
-  match rng.below(5) {
-    0 => "{left}{redirection}{right}{target}"
-    1 => "{left} {rng.below(12)}{redirection}{right}{target}"
-    2 => "{left}{pick(["&>", "&>>"], edit rng)}{right}{target}"
-    3 => "{left}{pick(["|", "|&"], edit rng)}{right}{pick(["sort", ""], edit rng)}"
-    else => "{left}{pick([" --", "\t--", "-- ", "--\t"], edit rng)}{right}note"
-  }
-}
-
-test "a new block is shown whole, whatever redirection, pipe or comment ends it" (seed: u64) {
-  var rng = random.new(seed)
-  for _ in 0..20 {
-    expect_closing_line(pick(block_ends, edit rng) + draw_trailer(edit rng))
-  }
-}
-
-test "a closing word is just a name before any other operator, however that's spaced" {
-  for word in block_ends {
-    for gap in gaps {
-      for operator in "= == <= >= <=> <- <<= >>= >>>= |= || ||= && &= & - -= -> +".words() {
-        for operand in ["1", " 1"] { expect_plain_statement("{word}{gap}{operator}{operand}") }
-      }
-
-      for rest in ["2", "2 > 1", "2>=1", "2|1"] { expect_plain_statement("{word}{gap}{rest}") }
-    }
-
-    for rest in ["--", "--;", "--\r\n", "--)", "2>1"] { expect_plain_statement("{word}{rest}") }
-  }
+test "a brace between two rewrites is swallowed, but a statement isn't" {
+  expect tidied("-  a / +  b / } / -c / +d") == "-  a / -} / -c / +  b / +} / +d"
+  expect tidied("-a / +b / keep() / -c / +d") == "-a / +b / keep() / -c / +d"
 }
