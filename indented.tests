@@ -510,3 +510,15 @@ test "a brace between two rewrites is swallowed, but a statement isn't" {
   expect tidied("-  a / +  b / } / -c / +d") == "-  a / -} / -c / +  b / +} / +d"
   expect tidied("-a / +b / keep() / -c / +d") == "-a / +b / keep() / -c / +d"
 }
+
+test "a brace between two rewrites is swallowed only if the budget covers it" {
+  text = "-  a / +  b / } / -c / +d"
+  example = parse(text)
+  Example { before, after, script } = example
+
+  short = readable.tidy(before, after, script, by_line, budget: 1)
+  expect example.marked(short.script) == text and short.growth == 0
+
+  enough = readable.tidy(before, after, script, by_line, budget: 2)
+  expect example.marked(enough.script) == "-  a / -} / -c / +  b / +} / +d" and enough.growth == 2
+}

@@ -1,6 +1,7 @@
 // Tidying with a budget for swallowing.
 import random
-import readable/prose { by_char, whole_words_by_char }
+import readable
+import readable/prose { by_char, whole_characters_by_char, whole_words_by_char }
 import ./marks { flat, tidied }
 
 // Swallowing costs 2 in the first pair, and 6 in the second.
@@ -38,6 +39,25 @@ test "widening isn't counted against the budget, or held back by it" {
     == ("The [cat]<car> [steps]<stops>.", 12)
   expect tidied(marked, by_char, cut_rule: whole_words_by_char, budget: 2)
     == ("The [cat steps]<car stops>.", 14)
+}
+
+test "a character is made whole with no budget to spend, and the match beside it is paid for" {
+  marked = "🇫[🇷]<🇮> [ab]<cd>"
+  expect tidied(marked, by_char, cut_rule: whole_characters_by_char, budget: 0)
+    == ("[🇫🇷]<🇫🇮> [ab]<cd>", 2)
+  expect tidied(marked, by_char, cut_rule: whole_characters_by_char, budget: 2)
+    == ("[🇫🇷 ab]<🇫🇮 cd>", 4)
+}
+
+test "an empty text needs no budget" {
+  marked = each("<Hi.>", "[Hi.]")
+  expect tidied(marked, by_char, cut_rule: whole_words_by_char, budget: 0) == (marked, 0)
+}
+
+test "two empty texts give an empty script" {
+  empty = List<Char>()
+  result = readable.tidy(empty, empty, [], by_char, cut_rule: whole_words_by_char, budget: 0)
+  expect result.script.is_empty() and result.growth == 0
 }
 
 test "one budget covers what's swallowed before widening and after it" {

@@ -29,6 +29,12 @@ test "a change that cuts a word takes in the rest of it, whatever the limit on s
   expect tidied(marked, prose.by_char) == (marked, 0)
 }
 
+test "a wasteful script isn't shortened, with whole words or without" {
+  marked = each("The [cat]<car> sat.", "The [cat]<cat> sat.")
+  expect_whole_words(marked, marked, 0)
+  expect tidied(marked, prose.by_char) == (marked, 0)
+}
+
 test "an insertion is widened if it cuts a word of either text" {
   expect_whole_words("It is <im>possible.", "It is [possible]<impossible>.", 16)
   expect_whole_words("a foot< >ball", "a [football]<foot ball>", 16)
