@@ -4,7 +4,7 @@
 
 pub module
 
-import unicode
+import ./line_roles { role_of }
 import ./readable { Score }
 
 // How the nearest lines of text above and below a boundary relate.
@@ -55,21 +55,16 @@ pub fn by_line(lines: [Str], at: Size) -> Score {
   boundary(above, below).score + bonus - i32(min(indentation(below), max_depth_penalty))
 }
 
+// A branch above counts as a closer does, since it has finished a block too.
 fn boundary(above: Str, below: Str) -> Boundary {
-  if is_closer(below) {
-    if is_closer(above) {
-      :between_closers
-    } else if starts_branch(below) {
-      :before_branch
-    } else {
-      :before_closer
-    }
-  } else if indentation(below) > indentation(above) {
-    :after_header
-  } else if indentation(below) < indentation(above) or is_closer(above) {
-    :after_block
-  } else {
-    :between_siblings
+  match role_of(below) {
+    :branch | :closer if role_of(above) != :statement => :between_closers
+    :branch => :before_branch
+    :closer => :before_closer
+    :statement if indentation(below) > indentation(above) => :after_header
+    :statement if indentation(below) < indentation(above) => :after_block
+    :statement if role_of(above) != :statement => :after_block
+    :statement => :between_siblings
   }
 }
 
@@ -84,82 +79,4 @@ fn indentation(line: Str) -> Int {
   }
 
   columns
-}
-
-const branch_words: List<Text> = ["else", "elif", "except", "finally"]
-
-const closing_prefixes: List<Text> = ["}", ")", "]", "</"]
-
-const closing_words: List<Text> = ["fi", "done", "esac", "else"]
-
-// What `end` may name, as in `end if` or `endif`.
-const block_kinds: List<Text> = [
-  "if", "for", "foreach", "while", "do", "loop", "case", "select", "function", "sub", "module",
-]
-
-const trailing_marks: List<Text> = [")", "]", "}", ",", ";", "#"]
-
-// A shell's redirections that may begin with a number, and then its others and its pipes.
-const numbered_operators: List<Text> = [
-  "<", ">", ">|", ">>", "<<", "<<-", "<<<", "<&", ">&", "<&-", ">&-", "<>",
-]
-
-const shell_operators: List<Text> = numbered_operators + ["&>", "&>>", "|", "|&"]
-
-const operator_signs = ascii_set("<>|&=-")
-const digits = ascii_set("0123456789")
-
-// Whether a line finishes the block above it, or starts that block's next branch.
-fn is_closer(line: Str) -> Bool {
-  text = line.trim()
-  closing_prefixes.any(prefix => text.starts_with(prefix))
-    or starts_branch(text)
-    or closing_words.any(word => text.strip_prefix(word) is some(rest) and is_trailer(rest))
-    or (after_prefix_no_case(text, "end") is some(rest) and (is_trailer(rest) or names_block(rest)))
-    or (text.strip_prefix("#endif") is some(rest) and not continues_word(rest))
-}
-
-fn starts_branch(line: Str) -> Bool {
-  text = line.trim()
-  branch_words.any(word => text.strip_prefix(word) is some(rest) and ends_keyword(rest))
-    or (text.starts_with("}") and text.ends_with("\{"))
-}
-
-fn ends_keyword(rest: Str) -> Bool { rest.is_empty() or rest[0] is ' ' | '\t' | ':' | '(' | '{' }
-
-// Whether `rest` may follow a closing word, as punctuation, a comment, a redirection or a pipe may.
-// Before anything else, as in `end = 5` or `done()`, the word is just a name.
-fn is_trailer(rest: Str) -> Bool {
-  text = rest.trim_start()
-  text.is_empty()
-    or trailing_marks.any(mark => text.starts_with(mark))
-    or starts_with_operator(text, shell_operators)
-    or (starts_with_space(rest)
-      and starts_with_operator(text.trim_start_chars(digits), numbered_operators))
-    or (text.strip_prefix("--") is some(note)
-      and (starts_with_space(rest) or starts_with_space(note)))
-}
-
-// The operator is read to its end, so that `>=`, `<-` and `||` aren't taken for `>`, `<` and `|`.
-fn starts_with_operator(text: Str, operators: [Text]) -> Bool {
-  operator = text.first_bytes(text.bytes.skip(0, operator_signs))
-  operators.any(known => known == operator)
-}
-
-fn starts_with_space(text: Str) -> Bool { text.get(0) is some(' ' | '\t') }
-
-fn names_block(after_end: Str) -> Bool {
-  text = after_end.trim_start()
-  block_kinds.any(
-    kind => after_prefix_no_case(text, kind) is some(rest) and not continues_word(rest)
-  )
-}
-
-fn continues_word(rest: Str) -> Bool {
-  rest.first_chars(1).chars.any(c => c == '_' or unicode.is_letter(c) or unicode.is_digit(c))
-}
-
-fn after_prefix_no_case(text: Str, prefix: Str) -> Str? {
-  start = text.first_bytes(prefix.size)
-  if start.equals_no_case_ascii(prefix) { text[start.size..] } else { none }
 }
