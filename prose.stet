@@ -5,8 +5,8 @@ pub module
 
 part prose_cuts
 
-import unicode
 import ./readable { Score }
+import ./words { Window, chars_around, window_at }
 
 // A start beats the matching end, so that a change takes the space after it and not the one before.
 table Boundary       | score: Score {
@@ -24,10 +24,6 @@ table Boundary       | score: Score {
   inside_character   | -1000
 }
 
-// How many characters on each side of a boundary may be looked at. It keeps a long run of spaces or
-// flags from being read again for each boundary in it.
-const context_size = 16
-
 const byte_order_mark = '\u{feff}'
 const zero_width_space = '\u{200b}'
 
@@ -36,7 +32,7 @@ pub fn by_char(chars: [Char], at: Size) -> Score {
   require at <= chars.size
   claim suits_cut(result, whole_words_by_char(chars, at))
 
-  boundary(chars[..at].last_items(context_size), chars[at..].first_items(context_size)).score
+  boundary(window_at(chars, at)).score
 }
 
 // Scores the boundary before `tokens[at]`, in a text that's been cut into words, graphemes or
@@ -58,16 +54,17 @@ spec fn suits_cut(score: Score, is_between_words: Bool) -> Bool {
   }
 }
 
-fn boundary(behind: [Char], ahead: [Char]) -> Boundary {
+fn boundary(window: Window) -> Boundary {
+  Window { behind, ahead } = window
   previous = behind.last() else return :text_edge
   next = ahead.first() else return :text_edge
-  if continues_character(behind, next) { return :inside_character }
-  if continues_word(behind, ahead) { return :inside_word }
-  if behind.size == 1 and previous == byte_order_mark { return :text_edge }
+  if window.is_inside_grapheme() { return :inside_character }
+  if window.is_inside_word() { return :inside_word }
+  if window.follows_first_char() and previous == byte_order_mark { return :text_edge }
 
-  words = trim_end(behind, is_space)
+  unspaced = trim_end(behind, is_space)
   if previous == '\n' {
-    follows_blank_line = behind[words.size..].count(c => c == '\n') > 1
+    follows_blank_line = behind[unspaced.size..].count(c => c == '\n') > 1
     return if follows_blank_line and not is_line_break(next) {
       :paragraph_start
     } else {
@@ -77,7 +74,7 @@ fn boundary(behind: [Char], ahead: [Char]) -> Boundary {
 
   if is_line_break(next) { return :line_end }
 
-  stop = trim_end(words, is_closer).last() else ' '
+  stop = trim_end(unspaced, is_closer).last() else ' '
   if is_space(next) {
     return if ends_sentence(stop) { :sentence_end } else { :word_end }
   }
@@ -95,27 +92,6 @@ fn boundary(behind: [Char], ahead: [Char]) -> Boundary {
 fn trim_end(chars: [Char], is_trimmed: fn(Char) -> Bool) -> [Char] {
   last = chars.find_last_where(c => not is_trimmed(c)) else return chars[..0]
   chars[..last + 1]
-}
-
-// Whether `next` is part of the character that a reader sees just before it, as an accent is, or
-// the second half of a flag.
-fn continues_character(behind: [Char], next: Char) -> Bool {
-  // This halves the time for English. Two printable ASCII characters are never one.
-  if behind.last() is some(' '..='~') and next is ' '..='~' { return false }
-
-  start = behind.find_last_where(hides_earlier_chars) else 0
-  var text = ""
-  text.reserve(4 * (context_size + 1))
-  for c in behind[start..] { text.push_char(c) }
-  at = text.size
-  text.push_char(next)
-  unicode.grapheme_start(text, at) < at
-}
-
-// Whether nothing before `c` can change where a later grapheme starts. That's so of every letter
-// but two Japanese sound marks, which act as accents do.
-fn hides_earlier_chars(c: Char) -> Bool {
-  unicode.is_letter(c) and c is not '\u{ff9e}' | '\u{ff9f}'
 }
 
 fn is_space(c: Char) -> Bool { c.is_space() or c == zero_width_space }

@@ -1,10 +1,11 @@
 import random
+import unicode
 import ./readable { Change, Position }
 import ./tests/marks { tidied }
 
 fn boundary_at_bar(text: Str) -> Boundary {
-  (behind, ahead) = text.cut('|')
-  boundary(behind.char_list(), (ahead else "").char_list())
+  (behind, _) = text.cut('|')
+  boundary(window_at(text.replace("|", "").char_list(), behind.char_count()))
 }
 
 test boundary_at_bar {
@@ -215,20 +216,6 @@ test "a boundary is inside a character exactly when a reader sees one there" {
 
       expect by_token([first[..], second[..]], 1) != Boundary.inside_character.score
     }
-  }
-}
-
-test "no letter hides the start of a character that goes on past it" {
-  // These are the kinds of character that depend on more than the two Chars at a boundary.
-  (first, rest, next) =
-    each(("क\u{94d}", "", 'ष'), ("क", "\u{94d}", 'ष'), ("👩", "\u{200d}", '🚀'), ("🇺", "🇺", '🇦'))
-  for code in 0..=0x10ffff {
-    letter = Char.of(u32(code)) else continue
-    if not unicode.is_letter(letter) { continue }
-
-    behind = "{first}{letter}{rest}"
-    is_inside = unicode.grapheme_start("{behind}{next}", behind.size) < behind.size
-    expect continues_character(behind.char_list(), next) == is_inside
   }
 }
 
