@@ -9,30 +9,30 @@ pub type Role = statement | branch | closer
 
 pub fn role_of(line: Str) -> Role {
   text = line.trim()
-
-  // A branch comes first, since it may start just as a closer does.
-  if starts_branch(text) { return :branch }
-  if starts_with_closing_mark(text) or starts_with_closing_word(text) {
+  if starts_with_closing_mark(text) {
+    if text.starts_with("}") and text.ends_with("\{") { :branch } else { :closer }
+  } else if starts_with_branch_word(text) {
+    :branch
+  } else if starts_with_closing_word(text) {
     :closer
   } else {
     :statement
   }
 }
 
+fn starts_with_closing_mark(text: Str) -> Bool {
+  text.get(0) is some('}' | ')' | ']') or text.starts_with("</")
+}
+
 const branch_words: List<Text> = ["else", "elif", "except", "finally"]
 
-fn starts_branch(text: Str) -> Bool {
+fn starts_with_branch_word(text: Str) -> Bool {
   branch_words.any(word => text.strip_prefix(word) is some(rest) and ends_branch_word(rest))
-    or (text.starts_with("}") and text.ends_with("\{"))
 }
 
 fn ends_branch_word(rest: Str) -> Bool {
   rest.is_empty() or rest[0] is ' ' | '\t' | ':' | '(' | '{'
 }
-
-const closing_marks: List<Text> = ["}", ")", "]", "</"]
-
-fn starts_with_closing_mark(text: Str) -> Bool { closing_marks.any(mark => text.starts_with(mark)) }
 
 // `else` is here for a line such as `else;` or `else#note`, which isn't taken for a branch but
 // still finishes the block above. `end` isn't here, since it alone may be in any letter case.
