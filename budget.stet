@@ -8,19 +8,20 @@ pub type Budget = Int where it >= 0
 // Like `settle_and_widen`, but it leaves matches unswallowed if they'd cost more than `budget`.
 fn Sequences.tidy_within<T: Equal>(
   self,
-  scores: Scores,
+  boundaries: Boundaries,
   script: [Change],
   swallow_up_to: Size,
   budget: Budget,
 ) -> List<Change> {
-  proved require @is_correct(script) and @is_covered_by(scores)
+  proved require @is_correct(script) and @is_covered_by(boundaries)
   spec affordable = min(swallow_up_to, budget / 2)
-  claim @is_tidied_from(scores, script, result, swallow_up_to)
-  claim @swallowing_cost(scores, script, result, affordable, budget) <= budget
+  claim @is_tidied_from(boundaries, script, result, swallow_up_to)
+  claim @swallowing_cost(boundaries, script, result, affordable, budget) <= budget
 
   // These two are why tidying again changes nothing.
-  claim @is_at_rest(scores, result, affordable, budget)
-  claim if scores.cuts.are_clean(script) and @is_at_rest(scores, script, affordable, budget) {
+  claim @is_at_rest(boundaries, result, affordable, budget)
+  claim if boundaries.cuts.are_clean(script)
+      and @is_at_rest(boundaries, script, affordable, budget) {
     result == script
   }
 
@@ -28,17 +29,17 @@ fn Sequences.tidy_within<T: Equal>(
 
   // A match that alone costs more than the budget is passed over.
   limit = min(swallow_up_to, budget / 2)
-  full = @settle_and_widen(scores, script, limit)
+  full = @settle_and_widen(boundaries, script, limit)
   if full.spent <= budget { return full.script }
 
   // Widening is free, and may take in some of those matches, so what's left may fit after all.
-  plain = @settle_and_widen(scores, script, 0).script
-  proposed = @spend(scores, plain, limit, budget)
-  prove edited_items(plain) == edited_items(script) + @widening_cost(scores, script, 0)
-  prove if scores.cuts.are_clean(script) and @is_tidy(scores, script, 0) { plain == script }
+  plain = @settle_and_widen(boundaries, script, 0).script
+  proposed = @spend(boundaries, plain, limit, budget)
+  prove edited_items(plain) == edited_items(script) + @widening_cost(boundaries, script, 0)
+  prove if boundaries.cuts.are_clean(script) and @is_tidy(boundaries, script, 0) { plain == script }
 
   // Tidying again has to change nothing. `spend` nearly always sees to that by itself.
-  if proposed == plain or @spend(scores, proposed, limit, budget) == proposed {
+  if proposed == plain or @spend(boundaries, proposed, limit, budget) == proposed {
     proposed
   } else {
     plain
@@ -49,24 +50,24 @@ fn Sequences.tidy_within<T: Equal>(
 // first.
 fn Sequences.spend<T: Equal>(
   self,
-  scores: Scores,
+  boundaries: Boundaries,
   script: [Change],
   limit: Size,
   budget: Budget,
 ) -> List<Change> {
-  proved require @is_correct(script) and @is_covered_by(scores)
-  spec unlimited = @settle(scores, script, @everywhere(limit)).script
+  proved require @is_correct(script) and @is_covered_by(boundaries)
+  spec unlimited = @settle(boundaries, script, @everywhere(limit)).script
   claim @is_correct(result)
-  claim if @is_tidy(scores, script, limit) { result == script }
-  claim if scores.cuts.are_clean(script) and @is_tidy(scores, script, 0) {
-    @is_tidied_from(scores, script, result, limit)
+  claim if @is_tidy(boundaries, script, limit) { result == script }
+  claim if boundaries.cuts.are_clean(script) and @is_tidy(boundaries, script, 0) {
+    @is_tidied_from(boundaries, script, result, limit)
   }
 
   claim edited_items(result) - edited_items(script) <= budget
   claim if edited_items(unlimited) - edited_items(script) <= budget { result == unlimited }
   claim terminates
 
-  full = @settle(scores, script, @everywhere(limit))
+  full = @settle(boundaries, script, @everywhere(limit))
   cost = @growth(script, full.script)
   if cost <= budget { return full.script }
 
@@ -75,7 +76,7 @@ fn Sequences.spend<T: Equal>(
   // at the start are swallowed. A second call finds the same lots, and no odd match to swallow.
   lot = budget / 2 + 1
   until = stopping_place(full.swallowed, (cost / 2) % lot)
-  partial = @settle(scores, script, Scope { limit, until }).script
+  partial = @settle(boundaries, script, Scope { limit, until }).script
 
   // The matches that are left can change how the rest slides and joins, and so what it costs.
   if @growth(script, partial) <= budget { partial } else { script }

@@ -2,8 +2,7 @@
 
 part of readable
 
-// Whether each boundary of each sequence may be cut, including its two ends. As with the scores,
-// the rule is asked just once for each.
+// Whether each boundary of each sequence may be cut, including its two ends.
 data Cuts { before: List<Bool>, after: List<Bool> }
 
 // The cut rule that a caller gets by giving none.

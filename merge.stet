@@ -47,42 +47,42 @@ fn Sequences.compacted<T: Equal>(self, script: [Change]) -> List<Change> {
 // Merges the change at each of `places` with the one before it, if they're neighbors of that kind.
 fn Sequences.merge_all<T: Equal>(
   self,
-  scores: Scores,
+  boundaries: Boundaries,
   edit draft: Draft,
   places: [Int],
   kind: Neighbors,
 ) {
-  proved require @is_sound(draft) and draft.disturbed.is_empty() and @is_covered_by(scores)
+  proved require @is_sound(draft) and draft.disturbed.is_empty() and @is_covered_by(boundaries)
   claim @is_sound(draft) and draft.follows(old draft)
-  claim only_grew(old draft.changes, draft.changes, scores.merge_cost(kind))
-  claim scores.cuts.stay_clean(old draft.changes, draft.changes)
+  claim only_grew(old draft.changes, draft.changes, boundaries.scores.merge_cost(kind))
+  claim boundaries.cuts.stay_clean(old draft.changes, draft.changes)
   claim draft.disturbed.is_empty() or live_count(draft.changes) < live_count(old draft.changes)
   claim every place in places {
-    draft.disturbed.has(place) or @is_apart_at(scores, draft, place, kind)
+    draft.disturbed.has(place) or @is_apart_at(boundaries, draft, place, kind)
   }
 
   claim draft.disturbed.is_empty()
-    or any place in 0..draft.changes.size { not @is_apart_at(scores, old draft, place, kind) }
+    or any place in 0..draft.changes.size { not @is_apart_at(boundaries, old draft, place, kind) }
 
   // A merged change may qualify where its parts didn't, so it's tried again with both neighbors.
   var pending = places.reversed()
   while pending.pop() is some(place) {
     invariant @is_sound(draft) and draft.follows(old draft)
-    invariant only_grew(old draft.changes, draft.changes, scores.merge_cost(kind))
-    invariant scores.cuts.stay_clean(old draft.changes, draft.changes)
+    invariant only_grew(old draft.changes, draft.changes, boundaries.scores.merge_cost(kind))
+    invariant boundaries.cuts.stay_clean(old draft.changes, draft.changes)
     invariant draft.disturbed.is_empty()
       or live_count(draft.changes) < live_count(old draft.changes)
     invariant every seen in places {
-      pending.has(seen) or draft.disturbed.has(seen) or @is_apart_at(scores, draft, seen, kind)
+      pending.has(seen) or draft.disturbed.has(seen) or @is_apart_at(boundaries, draft, seen, kind)
     }
 
     invariant draft.disturbed.is_empty()
-      or any seen in 0..draft.changes.size { not @is_apart_at(scores, old draft, seen, kind) }
+      or any seen in 0..draft.changes.size { not @is_apart_at(boundaries, old draft, seen, kind) }
     decreases (live_count(draft.changes), pending.size)
 
     site = draft.site(place) else continue
     earlier = site.earlier else continue
-    both = @merge(scores, earlier, site.change, kind) else continue
+    both = @merge(boundaries, earlier, site.change, kind) else continue
 
     if kind is :around_stray(_) {
       end = site.change.start.before
@@ -97,40 +97,41 @@ fn Sequences.merge_all<T: Equal>(
 // Returns one change that does the work of two, if they're neighbors of the given kind.
 fn Sequences.merge<T: Equal>(
   self,
-  scores: Scores,
+  boundaries: Boundaries,
   first: Change,
   second: Change,
   kind: Neighbors,
 ) -> Change? {
-  proved require @are_neighbors(first, second) and @is_covered_by(scores)
-  claim (result is not none) == @may_merge(scores, first, second, kind)
+  proved require @are_neighbors(first, second) and @is_covered_by(boundaries)
+  claim (result is not none) == @may_merge(boundaries, first, second, kind)
   claim if result is some(both) {
     @fits(both, first.start, second.end)
       and 0
         <= both.edited_items() - first.edited_items() - second.edited_items()
-        <= scores.merge_cost(kind)
+        <= boundaries.scores.merge_cost(kind)
   }
 
   // Only a swallow can give a reader a worse cut than the two changes already had.
   claim if result is some(both) and kind is not :around_stray(_) {
     every floor: Int {
-      if scores.ends_reach(first, floor) and scores.ends_reach(second, floor) {
-        scores.ends_reach(both, floor)
+      if boundaries.scores.ends_reach(first, floor)
+          and boundaries.scores.ends_reach(second, floor) {
+        boundaries.scores.ends_reach(both, floor)
       }
     }
   }
 
   // No merge of clean changes leaves a cut that the rule forbids.
   claim if result is some(both)
-      and scores.cuts.is_clean_at(first, 0)
-      and scores.cuts.is_clean_at(second, 0) {
-    scores.cuts.is_clean_at(both, 0)
+      and boundaries.cuts.is_clean_at(first, 0)
+      and boundaries.cuts.is_clean_at(second, 0) {
+    boundaries.cuts.is_clean_at(both, 0)
   }
 
   match kind {
     :touching => if first.end == second.start { first.through(second) } else { none }
-    :reachable => @join_by_sliding(scores, first, second)
-    :around_stray(scope) => if scores.is_stray_between(first, second, scope) {
+    :reachable => @join_by_sliding(boundaries, first, second)
+    :around_stray(scope) => if boundaries.scores.is_stray_between(first, second, scope) {
       first.through(second)
     } else {
       none
@@ -156,17 +157,17 @@ fn Change.longer_side(self) -> Int { max(@removed_count(), @added_count()) }
 // Tries sliding the first change forward, and then the second one back.
 fn Sequences.join_by_sliding<T: Equal>(
   self,
-  scores: Scores,
+  boundaries: Boundaries,
   first: Change,
   second: Change,
 ) -> Change? {
-  proved require @are_neighbors(first, second) and @is_covered_by(scores)
-  claim (result is not none) == @may_join(scores, first, second)
+  proved require @are_neighbors(first, second) and @is_covered_by(boundaries)
+  claim (result is not none) == @may_join(boundaries, first, second)
   claim if result is some(both) { @fits(both, first.start, second.end) }
 
   // If either may move, it's the second that stays.
   claim if result is some(both) {
-    if @may_move_first(scores, first, second) {
+    if @may_move_first(boundaries, first, second) {
       both.end == second.end
     } else {
       both.start == first.start
@@ -174,23 +175,23 @@ fn Sequences.join_by_sliding<T: Equal>(
   }
 
   gap = second.start.before - first.end.before
-  worst = min(scores.worst_end(first), scores.worst_end(second))
-  were_clean = scores.cuts.is_clean(first) and scores.cuts.is_clean(second)
+  worst = min(boundaries.scores.worst_end(first), boundaries.scores.worst_end(second))
+  were_clean = boundaries.cuts.is_clean(first) and boundaries.cuts.is_clean(second)
 
   // The scores are asked before the room is measured, since a refused join would otherwise cross a
   // long match each time that it's tried.
   ahead = first.moved(gap).through(second)
-  if not scores.is_whole_block(first)
-      and scores.worst_end(ahead) >= worst
-      and (scores.cuts.is_clean(ahead) or not were_clean)
+  if not boundaries.scores.is_whole_block(first)
+      and boundaries.scores.worst_end(ahead) >= worst
+      and (boundaries.cuts.is_clean(ahead) or not were_clean)
       and @room_ahead(first, second.start) == gap {
     return ahead
   }
 
   behind = first.through(second.moved(-gap))
-  if not scores.is_whole_block(second)
-      and scores.worst_end(behind) >= worst
-      and (scores.cuts.is_clean(behind) or not were_clean)
+  if not boundaries.scores.is_whole_block(second)
+      and boundaries.scores.worst_end(behind) >= worst
+      and (boundaries.cuts.is_clean(behind) or not were_clean)
       and @room_behind(second, first.end) == gap {
     return behind
   }
@@ -206,15 +207,15 @@ spec fn Sequences.are_neighbors<T: Equal>(self, first: Change, second: Change) -
 
 spec fn Sequences.may_merge<T: Equal>(
   self,
-  scores: Scores,
+  boundaries: Boundaries,
   first: Change,
   second: Change,
   kind: Neighbors,
 ) -> Bool {
   match kind {
     :touching => first.end == second.start
-    :reachable => @may_join(scores, first, second)
-    :around_stray(scope) =>
-      second.start.before <= scope.until and scores.may_swallow(first, second, scope.limit)
+    :reachable => @may_join(boundaries, first, second)
+    :around_stray(scope) => second.start.before <= scope.until
+      and boundaries.scores.may_swallow(first, second, scope.limit)
   }
 }

@@ -10,6 +10,7 @@ pub module
 
 part script
 part boundaries
+part scores
 part cuts
 part draft
 part due
@@ -53,7 +54,7 @@ pub fn tidy<T: Equal>(
   budget: Budget? = none,
 ) -> Tidied fails InvalidScript {
   spec given = Sequences { before, after }
-  spec rated = given.scores(score, cut_rule)
+  spec rated = given.boundaries(score, cut_rule)
   spec was_clean = rated.cuts.are_clean(script)
 
   claim succeeds == given.is_correct(script)
@@ -91,7 +92,7 @@ pub fn tidy<T: Equal>(
     result.growth <= 2 * swallow_up_to * (script.size - result.script.size)
   }
 
-  claim if succeeds and was_clean and rated.are_all_natural() { result.growth == 0 }
+  claim if succeeds and was_clean and rated.scores.are_all_natural() { result.growth == 0 }
 
   // Only widening can take the growth past the budget.
   claim if succeeds and was_clean and budget is some(most) { result.growth <= most }
@@ -104,11 +105,11 @@ pub fn tidy<T: Equal>(
   sequences = Sequences { before, after }
   sequences.validate(script)
 
-  scores = sequences.scores(score, cut_rule)
+  boundaries = sequences.boundaries(score, cut_rule)
   tidied = if budget is some(most) {
-    sequences.tidy_within(scores, script, swallow_up_to, most)
+    sequences.tidy_within(boundaries, script, swallow_up_to, most)
   } else {
-    sequences.settle_and_widen(scores, script, swallow_up_to).script
+    sequences.settle_and_widen(boundaries, script, swallow_up_to).script
   }
 
   Tidied { script: tidied, growth: sequences.growth(script, tidied) }
@@ -119,73 +120,78 @@ data Outcome { script: List<Change>, spent: Int }
 
 fn Sequences.settle_and_widen<T: Equal>(
   self,
-  scores: Scores,
+  boundaries: Boundaries,
   script: [Change],
   swallow_up_to: Size,
 ) -> Outcome {
-  proved require @is_correct(script) and @is_covered_by(scores)
-  claim @is_tidied_from(scores, script, result.script, swallow_up_to)
-  claim @is_tidy(scores, result.script, swallow_up_to)
+  proved require @is_correct(script) and @is_covered_by(boundaries)
+  claim @is_tidied_from(boundaries, script, result.script, swallow_up_to)
+  claim @is_tidy(boundaries, result.script, swallow_up_to)
   claim result.spent
     == edited_items(result.script)
       - edited_items(script)
-      - @widening_cost(scores, script, swallow_up_to)
+      - @widening_cost(boundaries, script, swallow_up_to)
   claim 0 <= result.spent <= 2 * swallow_up_to * (script.size - result.script.size)
-  claim if scores.cuts.are_clean(script) { Sequences.widened never called }
-  claim if scores.cuts.are_clean(script) {
-    result.script == @settle(scores, script, @everywhere(swallow_up_to)).script
+  claim if boundaries.cuts.are_clean(script) { Sequences.widened never called }
+  claim if boundaries.cuts.are_clean(script) {
+    result.script == @settle(boundaries, script, @everywhere(swallow_up_to)).script
       and result.spent == edited_items(result.script) - edited_items(script)
   }
 
   claim terminates
 
   scope = @everywhere(swallow_up_to)
-  settled = @settle(scores, script, scope).script
+  settled = @settle(boundaries, script, scope).script
   spent = @growth(script, settled)
-  if settled.all(change => scores.cuts.is_clean(change)) {
+  if settled.all(change => boundaries.cuts.is_clean(change)) {
     return Outcome { script: settled, spent }
   }
 
   // Once is enough, since settling keeps clean changes clean.
-  wide = @widened(scores.cuts, settled)
-  resettled = @settle(scores, wide, scope).script
+  wide = @widened(boundaries.cuts, settled)
+  resettled = @settle(boundaries, wide, scope).script
   Outcome { script: resettled, spent: spent + @growth(wide, resettled) }
 }
 
 data Settled { script: List<Change>, swallowed: List<Swallow> }
 
 // Improves a script until that changes nothing, since one improvement can make room for another.
-fn Sequences.settle<T: Equal>(self, scores: Scores, script: [Change], scope: Scope) -> Settled {
-  proved require @is_correct(script) and @is_covered_by(scores)
-  claim @is_correct(result.script) and @is_tidy_in(scores, result.script, scope)
-  claim if @is_tidy_in(scores, script, scope) { result.script == script }
-  claim scores.cuts.stay_clean(script, result.script)
+fn Sequences.settle<T: Equal>(
+  self,
+  boundaries: Boundaries,
+  script: [Change],
+  scope: Scope,
+) -> Settled {
+  proved require @is_correct(script) and @is_covered_by(boundaries)
+  claim @is_correct(result.script) and @is_tidy_in(boundaries, result.script, scope)
+  claim if @is_tidy_in(boundaries, script, scope) { result.script == script }
+  claim boundaries.cuts.stay_clean(script, result.script)
   claim result.script.size <= script.size
     and 0
       <= edited_items(result.script) - edited_items(script)
-      <= scores.swallow_cost(scope.limit) * (script.size - result.script.size)
+      <= boundaries.scores.swallow_cost(scope.limit) * (script.size - result.script.size)
   claim terminates
 
   var draft = Draft(@compacted(script))
   var due = Due.everywhere(draft.changes.size)
   spec first = draft
-  prove if @is_tidy_in(scores, script, scope) { @is_finished(scores, first, scope) }
+  prove if @is_tidy_in(boundaries, script, scope) { @is_finished(boundaries, first, scope) }
 
-  while @improve(scores, edit draft, edit due, scope) {
+  while @improve(boundaries, edit draft, edit due, scope) {
     // This is why the passes can skip places, and still leave nothing to do.
-    invariant @is_tracked(scores, draft, due, scope)
-    invariant if @is_finished(scores, first, scope) { draft == first }
-    invariant scores.cuts.stay_clean(script, draft.changes)
-    decreases (live_count(draft.changes), scores.total_slack(draft.changes))
+    invariant @is_tracked(boundaries, draft, due, scope)
+    invariant if @is_finished(boundaries, first, scope) { draft == first }
+    invariant boundaries.cuts.stay_clean(script, draft.changes)
+    decreases (live_count(draft.changes), boundaries.total_slack(draft.changes))
 
     due.take_disturbed(edit draft)
   }
 
-  proof finished_is_tidy(self, scores, draft, scope)
-  proof growth_by_size(script, draft, scores.swallow_cost(scope.limit))
+  proof finished_is_tidy(self, boundaries, draft, scope)
+  proof growth_by_size(script, draft, boundaries.scores.swallow_cost(scope.limit))
 
   // A tidy script was never edited, so it has no vacant place to leave out.
-  prove if @is_tidy_in(scores, script, scope) { draft.changes == script }
+  prove if @is_tidy_in(boundaries, script, scope) { draft.changes == script }
   prove if are_apart(draft.changes) { draft.script() == draft.changes } by {
     filter_all(draft.changes, change => not change.is_empty())
   }
@@ -196,34 +202,34 @@ fn Sequences.settle<T: Equal>(self, scores: Scores, script: [Change], scope: Sco
 // Runs the passes until one changes the draft, and returns false if none does.
 fn Sequences.improve<T: Equal>(
   self,
-  scores: Scores,
+  boundaries: Boundaries,
   edit draft: Draft,
   edit due: Due,
   scope: Scope,
 ) -> Bool {
-  proved require @is_sound(draft) and draft.disturbed.is_empty() and @is_covered_by(scores)
-  proved require @is_tracked(scores, draft, due, scope)
-  claim @is_sound(draft) and @is_tracked(scores, draft, due, scope)
-  claim only_grew(old draft.changes, draft.changes, scores.swallow_cost(scope.limit))
-  claim scores.cuts.stay_clean(old draft.changes, draft.changes)
+  proved require @is_sound(draft) and draft.disturbed.is_empty() and @is_covered_by(boundaries)
+  proved require @is_tracked(boundaries, draft, due, scope)
+  claim @is_sound(draft) and @is_tracked(boundaries, draft, due, scope)
+  claim only_grew(old draft.changes, draft.changes, boundaries.scores.swallow_cost(scope.limit))
+  claim boundaries.cuts.stay_clean(old draft.changes, draft.changes)
   claim if result {
-    scores.is_progress(old draft.changes, draft.changes)
+    boundaries.is_progress(old draft.changes, draft.changes)
   } else {
     draft == old draft
   }
 
-  claim result != @is_finished(scores, old draft, scope)
+  claim result != @is_finished(boundaries, old draft, scope)
 
-  @merge_all(scores, edit draft, drain(edit due.touch), :touching)
+  @merge_all(boundaries, edit draft, drain(edit due.touch), :touching)
   if not draft.disturbed.is_empty() { return true }
 
-  @slide_all(scores, edit draft, drain(edit due.slide))
+  @slide_all(boundaries, edit draft, drain(edit due.slide))
   if not draft.disturbed.is_empty() { return true }
 
-  @merge_all(scores, edit draft, drain(edit due.join), :reachable)
+  @merge_all(boundaries, edit draft, drain(edit due.join), :reachable)
   if not draft.disturbed.is_empty() { return true }
 
   // This comes last, because it's the only pass that makes the script longer.
-  @merge_all(scores, edit draft, drain(edit due.swallow), :around_stray(scope))
+  @merge_all(boundaries, edit draft, drain(edit due.swallow), :around_stray(scope))
   not draft.disturbed.is_empty()
 }

@@ -33,11 +33,18 @@ spec fn Sequences.contains(self, change: Change) -> Bool {
 }
 
 // Whether there's nothing left to drop, slide, join or swallow in a correct script.
-spec fn Sequences.is_tidy<T: Equal>(self, scores: Scores, script: [Change], limit: Int) -> Bool {
+spec fn Sequences.is_tidy<T: Equal>(
+  self,
+  boundaries: Boundaries,
+  script: [Change],
+  limit: Int,
+) -> Bool {
   are_apart(script)
-    and @are_best_placed(scores, script)
-    and (every i in 1..script.size { not @may_join(scores, script[i - 1], script[i]) })
-    and (every i in 1..script.size { not scores.may_swallow(script[i - 1], script[i], limit) })
+    and @are_best_placed(boundaries, script)
+    and (every i in 1..script.size { not @may_join(boundaries, script[i - 1], script[i]) })
+    and (every i in 1..script.size {
+      not boundaries.scores.may_swallow(script[i - 1], script[i], limit)
+    })
 }
 
 // Whether every change does something, and keeps at least one item between it and the next.
@@ -53,13 +60,17 @@ spec fn Change.edited_items(self) -> Int { @end.before - @start.before + @end.af
 
 // Whether each change's position is preferred to every other that it could slide to, without
 // passing a neighbor.
-spec fn Sequences.are_best_placed<T: Equal>(self, scores: Scores, script: [Change]) -> Bool {
-  every index in 0..script.size { @is_best_placed(scores, script, index) }
+spec fn Sequences.are_best_placed<T: Equal>(
+  self,
+  boundaries: Boundaries,
+  script: [Change],
+) -> Bool {
+  every index in 0..script.size { @is_best_placed(boundaries, script, index) }
 }
 
 spec fn Sequences.is_best_placed<T: Equal>(
   self,
-  scores: Scores,
+  boundaries: Boundaries,
   script: [Change],
   index: Int,
 ) -> Bool {
@@ -67,7 +78,7 @@ spec fn Sequences.is_best_placed<T: Equal>(
   floor = reached_by(script, index).before
   ceiling = if index + 1 == script.size { @before.size } else { script[index + 1].start.before }
   every shift in floor - change.start.before..=ceiling - change.end.before {
-    if @can_slide(change, shift) { scores.prefers(change, 0, shift) }
+    if @can_slide(change, shift) { boundaries.prefers(change, 0, shift) }
   }
 }
 
@@ -86,9 +97,9 @@ spec fn leaves_same_items<T: Equal>(items: [T], start: Int, end: Int, shift: Int
 
 // Whether moving a change by `chosen` is at least as good as by `other`. If just one of the two
 // positions is clean, it's that one that's better.
-spec fn Scores.prefers(self, change: Change, chosen: Int, other: Int) -> Bool {
+spec fn Boundaries.prefers(self, change: Change, chosen: Int, other: Int) -> Bool {
   if @cuts.is_clean_at(change, chosen) == @cuts.is_clean_at(change, other) {
-    @outscores(change, chosen, other)
+    @scores.outscores(change, chosen, other)
   } else {
     @cuts.is_clean_at(change, chosen)
   }
@@ -130,32 +141,37 @@ spec fn side_score(scores: [Score], start: Int, end: Int) -> Int {
 
 // Whether one of two neighbors can slide all the way to the other, isn't spared, and would leave
 // the joined change with no end that's worse than the worst of theirs, and clean if both were.
-spec fn Sequences.may_join<T: Equal>(self, scores: Scores, first: Change, second: Change) -> Bool {
-  @may_move_first(scores, first, second) or @may_move_second(scores, first, second)
+spec fn Sequences.may_join<T: Equal>(
+  self,
+  boundaries: Boundaries,
+  first: Change,
+  second: Change,
+) -> Bool {
+  @may_move_first(boundaries, first, second) or @may_move_second(boundaries, first, second)
 }
 
 spec fn Sequences.may_move_first<T: Equal>(
   self,
-  scores: Scores,
+  boundaries: Boundaries,
   first: Change,
   second: Change,
 ) -> Bool {
   kept = kept_between(first, second)
-  @may_move(scores, first, kept)
-    and scores.joins_no_worse(first, kept, second, 0)
-    and scores.cuts.joins_cleanly(first, kept, second, 0)
+  @may_move(boundaries.scores, first, kept)
+    and boundaries.scores.joins_no_worse(first, kept, second, 0)
+    and boundaries.cuts.joins_cleanly(first, kept, second, 0)
 }
 
 spec fn Sequences.may_move_second<T: Equal>(
   self,
-  scores: Scores,
+  boundaries: Boundaries,
   first: Change,
   second: Change,
 ) -> Bool {
   kept = kept_between(first, second)
-  @may_move(scores, second, -kept)
-    and scores.joins_no_worse(first, 0, second, -kept)
-    and scores.cuts.joins_cleanly(first, 0, second, -kept)
+  @may_move(boundaries.scores, second, -kept)
+    and boundaries.scores.joins_no_worse(first, 0, second, -kept)
+    and boundaries.cuts.joins_cleanly(first, 0, second, -kept)
 }
 
 spec fn Sequences.may_move<T: Equal>(self, scores: Scores, change: Change, shift: Int) -> Bool {

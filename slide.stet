@@ -5,39 +5,39 @@ part of readable
 
 // Moves the change at each of `places` to its best position between its neighbors. One that comes
 // just after a change that moved waits for the next pass, by when the two may have been joined.
-fn Sequences.slide_all<T: Equal>(self, scores: Scores, edit draft: Draft, places: [Int]) {
-  proved require @is_sound(draft) and draft.disturbed.is_empty() and @is_covered_by(scores)
+fn Sequences.slide_all<T: Equal>(self, boundaries: Boundaries, edit draft: Draft, places: [Int]) {
+  proved require @is_sound(draft) and draft.disturbed.is_empty() and @is_covered_by(boundaries)
   claim @is_sound(draft) and draft.follows(old draft)
   claim only_grew(old draft.changes, draft.changes, 0)
-  claim scores.cuts.stay_clean(old draft.changes, draft.changes)
-  claim draft.disturbed.is_empty() or scores.is_progress(old draft.changes, draft.changes)
+  claim boundaries.cuts.stay_clean(old draft.changes, draft.changes)
+  claim draft.disturbed.is_empty() or boundaries.is_progress(old draft.changes, draft.changes)
   claim every place in places {
-    draft.disturbed.has(place) or @is_best_at(scores, draft, place)
+    draft.disturbed.has(place) or @is_best_at(boundaries, draft, place)
   }
 
   claim draft.disturbed.is_empty()
-    or any place in places { not @is_best_at(scores, old draft, place) }
+    or any place in places { not @is_best_at(boundaries, old draft, place) }
 
   var waiting: Int? = none
   for index, place in places {
     invariant @is_sound(draft) and draft.follows(old draft)
     invariant only_grew(old draft.changes, draft.changes, 0)
-    invariant scores.cuts.stay_clean(old draft.changes, draft.changes)
-    invariant draft.disturbed.is_empty() or scores.is_progress(old draft.changes, draft.changes)
+    invariant boundaries.cuts.stay_clean(old draft.changes, draft.changes)
+    invariant draft.disturbed.is_empty() or boundaries.is_progress(old draft.changes, draft.changes)
     invariant if waiting is some(next) { draft.disturbed.has(next) }
     invariant every seen in places[..index] {
-      draft.disturbed.has(seen) or @is_best_at(scores, draft, seen)
+      draft.disturbed.has(seen) or @is_best_at(boundaries, draft, seen)
     }
 
     invariant draft.disturbed.is_empty()
-      or any seen in places { not @is_best_at(scores, old draft, seen) }
+      or any seen in places { not @is_best_at(boundaries, old draft, seen) }
 
     // Following a neighbor at once would make a row of changes chase each other down a long run, or
     // each cross all the room that the others left. Either takes quadratic time.
     if waiting == place { continue }
 
     site = draft.site(place) else continue
-    shift = @best_shift(scores, site.change, site.floor(), site.ceiling(@end()))
+    shift = @best_shift(boundaries, site.change, site.floor(), site.ceiling(@end()))
     if shift != 0 {
       draft.put(place, site.change.moved(shift))
       waiting = draft.links[place].next
@@ -48,26 +48,26 @@ fn Sequences.slide_all<T: Equal>(self, scores: Scores, edit draft: Draft, places
 // How far to move a change so that it ranks best. Of positions that tie, the last wins.
 fn Sequences.best_shift<T: Equal>(
   self,
-  scores: Scores,
+  boundaries: Boundaries,
   change: Change,
   floor: Position,
   ceiling: Position,
 ) -> Int {
-  proved require @fits(change, floor, ceiling) and @is_covered_by(scores)
+  proved require @fits(change, floor, ceiling) and @is_covered_by(boundaries)
   claim @can_slide(change, result) and @fits(change.moved(result), floor, ceiling)
   claim every shift in floor.before - change.start.before..=ceiling.before - change.end.before {
-    if @can_slide(change, shift) { scores.prefers(change, result, shift) }
+    if @can_slide(change, shift) { boundaries.prefers(change, result, shift) }
   }
 
   first = -@room_behind(change, floor)
   last = @room_ahead(change, ceiling)
-  var best = first, best_rank = scores.rank(change, first)
+  var best = first, best_rank = boundaries.rank(change, first)
   for shift in first + 1..last + 1 {
     // `best` is preferred to every position that's been tried.
-    invariant every other in first..shift { scores.prefers(change, best, other) }
-    invariant best_rank == scores.rank(change, best)
+    invariant every other in first..shift { boundaries.prefers(change, best, other) }
+    invariant best_rank == boundaries.rank(change, best)
 
-    rank = scores.rank(change, shift)
+    rank = boundaries.rank(change, shift)
     if rank >= best_rank {
       best = shift
       best_rank = rank

@@ -3,12 +3,12 @@
 part of readable
 
 // Each pass either leaves fewer changes, or moves some to positions that they prefer.
-spec fn Scores.is_progress(self, script: [Change], next: [Change]) -> Bool {
+spec fn Boundaries.is_progress(self, script: [Change], next: [Change]) -> Bool {
   live_count(next) < live_count(script)
     or (live_count(next) == live_count(script) and @total_slack(next) < @total_slack(script))
 }
 
-spec fn Scores.total_slack(self, script: [Change]) -> Int {
+spec fn Boundaries.total_slack(self, script: [Change]) -> Int {
   claim result >= 0
 
   script.sum(change => @slack(change))
@@ -17,11 +17,11 @@ spec fn Scores.total_slack(self, script: [Change]) -> Int {
 // How far a change is from being clean, with the highest score and the last position that the types
 // allow. Being clean outweighs any score, and one point of score outweighs any distance, so this
 // falls whenever a change slides.
-spec fn Scores.slack(self, change: Change) -> Int {
+spec fn Boundaries.slack(self, change: Change) -> Int {
   claim result >= 0
 
   unclean = if @cuts.is_clean_at(change, 0) { 0 } else { 1 << 35 }
-  (unclean + (1 << 33) - @total_at(change, 0)) * (1 << 57) + (1 << 56) - change.start.before
+  (unclean + (1 << 33) - @scores.total_at(change, 0)) * (1 << 57) + (1 << 56) - change.start.before
 }
 
 // Whether `next` has no more changes than `script`, and is longer by at most `cost` for each one

@@ -23,76 +23,87 @@ spec fn Draft.follows(self, earlier: Draft) -> Bool {
     }
 }
 
-spec fn Sequences.is_best_at<T: Equal>(self, scores: Scores, draft: Draft, place: Int) -> Bool {
+spec fn Sequences.is_best_at<T: Equal>(
+  self,
+  boundaries: Boundaries,
+  draft: Draft,
+  place: Int,
+) -> Bool {
   if draft.site(place) is some(site) {
-    @is_best_between(scores, site.change, site.floor().before, site.ceiling(@end()).before)
+    @is_best_between(boundaries, site.change, site.floor().before, site.ceiling(@end()).before)
   }
 }
 
 spec fn Sequences.is_best_between<T: Equal>(
   self,
-  scores: Scores,
+  boundaries: Boundaries,
   change: Change,
   floor: Int,
   ceiling: Int,
 ) -> Bool {
   every shift in floor - change.start.before..=ceiling - change.end.before {
-    if @can_slide(change, shift) { scores.prefers(change, 0, shift) }
+    if @can_slide(change, shift) { boundaries.prefers(change, 0, shift) }
   }
 }
 
 spec fn Sequences.is_apart_at<T: Equal>(
   self,
-  scores: Scores,
+  boundaries: Boundaries,
   draft: Draft,
   place: Int,
   kind: Neighbors,
 ) -> Bool {
   if draft.site(place) is some(site) and site.earlier is some(earlier) {
-    not @may_merge(scores, earlier, site.change, kind)
+    not @may_merge(boundaries, earlier, site.change, kind)
   }
 }
 
 // Like `is_tidy`, but a match that's out of scope may be left.
 spec fn Sequences.is_tidy_in<T: Equal>(
   self,
-  scores: Scores,
+  boundaries: Boundaries,
   script: [Change],
   scope: Scope,
 ) -> Bool {
   are_apart(script)
-    and @are_best_placed(scores, script)
-    and (every i in 1..script.size { not @may_join(scores, script[i - 1], script[i]) })
+    and @are_best_placed(boundaries, script)
+    and (every i in 1..script.size { not @may_join(boundaries, script[i - 1], script[i]) })
     and every i in 1..script.size {
       script[i].start.before > scope.until
-        or not scores.may_swallow(script[i - 1], script[i], scope.limit)
+        or not boundaries.scores.may_swallow(script[i - 1], script[i], scope.limit)
     }
 }
 
 // Whether no pass has anything to do.
-spec fn Sequences.is_finished<T: Equal>(self, scores: Scores, draft: Draft, scope: Scope) -> Bool {
+spec fn Sequences.is_finished<T: Equal>(
+  self,
+  boundaries: Boundaries,
+  draft: Draft,
+  scope: Scope,
+) -> Bool {
   every place in 0..draft.changes.size {
-    @is_apart_at(scores, draft, place, :touching)
-      and @is_best_at(scores, draft, place)
-      and @is_apart_at(scores, draft, place, :reachable)
-      and @is_apart_at(scores, draft, place, :around_stray(scope))
+    @is_apart_at(boundaries, draft, place, :touching)
+      and @is_best_at(boundaries, draft, place)
+      and @is_apart_at(boundaries, draft, place, :reachable)
+      and @is_apart_at(boundaries, draft, place, :around_stray(scope))
   }
 }
 
 // Whether each place where a pass has something to do is disturbed, or is due for that pass.
 spec fn Sequences.is_tracked<T: Equal>(
   self,
-  scores: Scores,
+  boundaries: Boundaries,
   draft: Draft,
   due: Due,
   scope: Scope,
 ) -> Bool {
   every place in 0..draft.changes.size {
     draft.disturbed.has(place)
-      or ((due.touch.has(place) or @is_apart_at(scores, draft, place, :touching))
-        and (due.slide.has(place) or @is_best_at(scores, draft, place))
-        and (due.join.has(place) or @is_apart_at(scores, draft, place, :reachable))
-        and (due.swallow.has(place) or @is_apart_at(scores, draft, place, :around_stray(scope))))
+      or ((due.touch.has(place) or @is_apart_at(boundaries, draft, place, :touching))
+        and (due.slide.has(place) or @is_best_at(boundaries, draft, place))
+        and (due.join.has(place) or @is_apart_at(boundaries, draft, place, :reachable))
+        and (due.swallow.has(place)
+          or @is_apart_at(boundaries, draft, place, :around_stray(scope))))
   }
 }
 
@@ -109,12 +120,13 @@ spec fn Due.includes(self, other: Due) -> Bool {
 
 proof fn finished_is_tidy<T: Equal>(
   sequences: Sequences<T>,
-  scores: Scores,
+  boundaries: Boundaries,
   draft: Draft,
   scope: Scope,
 ) {
-  require sequences.is_sound(draft) and sequences.is_finished(scores, draft, scope)
-  claim sequences.is_correct(draft.script()) and sequences.is_tidy_in(scores, draft.script(), scope)
+  require sequences.is_sound(draft) and sequences.is_finished(boundaries, draft, scope)
+  claim sequences.is_correct(draft.script())
+    and sequences.is_tidy_in(boundaries, draft.script(), scope)
 
   spec places = taken_places(draft.changes, draft.changes.size)
   spec script = draft.script()
@@ -130,7 +142,7 @@ proof fn finished_is_tidy<T: Equal>(
 
   prove sequences.is_correct(script)
   prove are_apart(script)
-  prove sequences.are_best_placed(scores, script)
+  prove sequences.are_best_placed(boundaries, script)
 }
 
 // The places before `end` that aren't vacant, in order.

@@ -5,74 +5,75 @@ part of readable
 // What's true of a tidied script whatever the budget, as `tidy` claims it.
 spec fn Sequences.is_tidied_from<T: Equal>(
   self,
-  scores: Scores,
+  boundaries: Boundaries,
   script: [Change],
   next: [Change],
   limit: Size,
 ) -> Bool {
-  was_clean = scores.cuts.are_clean(script)
+  was_clean = boundaries.cuts.are_clean(script)
   growth = edited_items(next) - edited_items(script)
   @is_correct(next)
-    and @is_tidy(scores, next, 0)
-    and scores.cuts.are_clean(next)
+    and @is_tidy(boundaries, next, 0)
+    and boundaries.cuts.are_clean(next)
     and next.size <= script.size
     and growth >= 0
     and (if was_clean {
-      growth <= scores.swallow_cost(limit) * (script.size - next.size)
+      growth <= boundaries.scores.swallow_cost(limit) * (script.size - next.size)
     })
-    and (if was_clean and @is_tidy(scores, script, limit) { next == script })
+    and (if was_clean and @is_tidy(boundaries, script, limit) { next == script })
 }
 
 // What widening adds to a script, once it's been settled with that limit on swallowing.
 spec fn Sequences.widening_cost<T: Equal>(
   self,
-  scores: Scores,
+  boundaries: Boundaries,
   script: [Change],
   limit: Size,
 ) -> Int {
-  require @is_correct(script) and @is_covered_by(scores)
+  require @is_correct(script) and @is_covered_by(boundaries)
 
   // `settled` is always correct, but the prover only knows that of a call that's known to return.
-  settled = @settle(scores, script, @everywhere(limit)).script
-  if not @is_correct(settled) or scores.cuts.are_clean(settled) { return 0 }
-  edited_items(@widened(scores.cuts, settled)) - edited_items(settled)
+  settled = @settle(boundaries, script, @everywhere(limit)).script
+  if not @is_correct(settled) or boundaries.cuts.are_clean(settled) { return 0 }
+  edited_items(@widened(boundaries.cuts, settled)) - edited_items(settled)
 }
 
 // All that `next` adds to a script, but for what widening did. If swallowing everything would cost
 // more than the budget, widening comes before any of it.
 spec fn Sequences.swallowing_cost<T: Equal>(
   self,
-  scores: Scores,
+  boundaries: Boundaries,
   script: [Change],
   next: [Change],
   limit: Size,
   budget: Budget,
 ) -> Int {
-  require @is_correct(script) and @is_covered_by(scores)
+  require @is_correct(script) and @is_covered_by(boundaries)
 
-  first_limit: Size = if @settle_and_widen(scores, script, limit).spent <= budget {
+  first_limit: Size = if @settle_and_widen(boundaries, script, limit).spent <= budget {
     limit
   } else {
     0
   }
 
-  edited_items(next) - edited_items(script) - @widening_cost(scores, script, first_limit)
+  edited_items(next) - edited_items(script) - @widening_cost(boundaries, script, first_limit)
 }
 
 // Whether there's nothing to slide or join, and `spend` proposes nothing that would be accepted.
 spec fn Sequences.is_at_rest<T: Equal>(
   self,
-  scores: Scores,
+  boundaries: Boundaries,
   script: [Change],
   limit: Size,
   budget: Budget,
 ) -> Bool {
-  require @is_correct(script) and @is_covered_by(scores)
+  require @is_correct(script) and @is_covered_by(boundaries)
 
-  if @is_tidy(scores, script, limit) { return true }
-  if @is_tidy(scores, script, 0) and @spend(scores, script, limit, budget) returns proposed {
+  if @is_tidy(boundaries, script, limit) { return true }
+  if @is_tidy(boundaries, script, 0)
+      and @spend(boundaries, script, limit, budget) returns proposed {
     if proposed == script { return true }
-    if @spend(scores, proposed, limit, budget) returns next { return next != proposed }
+    if @spend(boundaries, proposed, limit, budget) returns next { return next != proposed }
   }
 
   false
