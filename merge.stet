@@ -2,12 +2,12 @@
 
 part of readable
 
-// Which neighbors a pass merges.
-// - `:touching` have nothing between them.
-// - `:reachable` would touch if one of them slid, and would then have no worse an end, and be clean
-//   if both were.
-// - `:around_stray` are separated by a coincidental match that's in scope.
-type Neighbors = touching | reachable | around_stray(Scope)
+// The passes that merge neighbors.
+// - `:touch` merges those that have nothing between them.
+// - `:join` merges those that would touch if one of them slid, and would then have no worse an end,
+//   and be clean if both were.
+// - `:swallow` merges those that are separated by a coincidental match that's in scope.
+type MergePass = touch | join | swallow(Scope)
 
 // Only a match of at most `limit` items may be swallowed, and only if it ends no later than `until`
 // in the first sequence.
@@ -44,47 +44,47 @@ fn Sequences.compacted<T: Equal>(self, script: [Change]) -> List<Change> {
   done
 }
 
-// Merges the change at each of `places` with the one before it, if they're neighbors of that kind.
+// Merges the change at each of `places` with the one before it, wherever `pass` may.
 fn Sequences.merge_all<T: Equal>(
   self,
   boundaries: Boundaries,
   edit draft: Draft,
   places: [Int],
-  kind: Neighbors,
+  pass: MergePass,
 ) {
   proved require @is_sound(draft) and draft.disturbed.is_empty() and @is_covered_by(boundaries)
   claim @is_sound(draft) and draft.follows(old draft)
-  claim only_grew(old draft.changes, draft.changes, boundaries.scores.merge_cost(kind))
+  claim only_grew(old draft.changes, draft.changes, boundaries.scores.merge_cost(pass))
   claim boundaries.cuts.stay_clean(old draft.changes, draft.changes)
   claim draft.disturbed.is_empty() or live_count(draft.changes) < live_count(old draft.changes)
   claim every place in places {
-    draft.disturbed.has(place) or @is_apart_at(boundaries, draft, place, kind)
+    draft.disturbed.has(place) or @is_apart_at(boundaries, draft, place, pass)
   }
 
   claim draft.disturbed.is_empty()
-    or any place in 0..draft.changes.size { not @is_apart_at(boundaries, old draft, place, kind) }
+    or any place in 0..draft.changes.size { not @is_apart_at(boundaries, old draft, place, pass) }
 
   // A merged change may qualify where its parts didn't, so it's tried again with both neighbors.
   var pending = places.reversed()
   while pending.pop() is some(place) {
     invariant @is_sound(draft) and draft.follows(old draft)
-    invariant only_grew(old draft.changes, draft.changes, boundaries.scores.merge_cost(kind))
+    invariant only_grew(old draft.changes, draft.changes, boundaries.scores.merge_cost(pass))
     invariant boundaries.cuts.stay_clean(old draft.changes, draft.changes)
     invariant draft.disturbed.is_empty()
       or live_count(draft.changes) < live_count(old draft.changes)
     invariant every seen in places {
-      pending.has(seen) or draft.disturbed.has(seen) or @is_apart_at(boundaries, draft, seen, kind)
+      pending.has(seen) or draft.disturbed.has(seen) or @is_apart_at(boundaries, draft, seen, pass)
     }
 
     invariant draft.disturbed.is_empty()
-      or any seen in 0..draft.changes.size { not @is_apart_at(boundaries, old draft, seen, kind) }
+      or any seen in 0..draft.changes.size { not @is_apart_at(boundaries, old draft, seen, pass) }
     decreases (live_count(draft.changes), pending.size)
 
     site = draft.site(place) else continue
     earlier = site.earlier else continue
-    both = @merge(boundaries, earlier, site.change, kind) else continue
+    both = @merge(boundaries, earlier, site.change, pass) else continue
 
-    if kind is :around_stray(_) {
+    if pass is :swallow(_) {
       end = site.change.start.before
       draft.swallowed.push(Swallow { size: end - earlier.end.before, end })
     }
@@ -94,25 +94,25 @@ fn Sequences.merge_all<T: Equal>(
   }
 }
 
-// Returns one change that does the work of two, if they're neighbors of the given kind.
+// Returns one change that does the work of two, if `pass` may merge them.
 fn Sequences.merge<T: Equal>(
   self,
   boundaries: Boundaries,
   first: Change,
   second: Change,
-  kind: Neighbors,
+  pass: MergePass,
 ) -> Change? {
   proved require @are_neighbors(first, second) and @is_covered_by(boundaries)
-  claim (result is not none) == @may_merge(boundaries, first, second, kind)
+  claim (result is not none) == @may_merge(boundaries, first, second, pass)
   claim if result is some(both) {
     @fits(both, first.start, second.end)
       and 0
         <= both.edited_items() - first.edited_items() - second.edited_items()
-        <= boundaries.scores.merge_cost(kind)
+        <= boundaries.scores.merge_cost(pass)
   }
 
   // Only a swallow can give a reader a worse cut than the two changes already had.
-  claim if result is some(both) and kind is not :around_stray(_) {
+  claim if result is some(both) and pass is not :swallow(_) {
     every floor: Int {
       if boundaries.scores.ends_reach(first, floor)
           and boundaries.scores.ends_reach(second, floor) {
@@ -128,10 +128,10 @@ fn Sequences.merge<T: Equal>(
     boundaries.cuts.is_clean_at(both, 0)
   }
 
-  match kind {
-    :touching => if first.end == second.start { first.through(second) } else { none }
-    :reachable => @join_by_sliding(boundaries, first, second)
-    :around_stray(scope) => if boundaries.scores.is_stray_between(first, second, scope) {
+  match pass {
+    :touch => if first.end == second.start { first.through(second) } else { none }
+    :join => @join_by_sliding(boundaries, first, second)
+    :swallow(scope) => if boundaries.scores.is_stray_between(first, second, scope) {
       first.through(second)
     } else {
       none
@@ -210,12 +210,12 @@ spec fn Sequences.may_merge<T: Equal>(
   boundaries: Boundaries,
   first: Change,
   second: Change,
-  kind: Neighbors,
+  pass: MergePass,
 ) -> Bool {
-  match kind {
-    :touching => first.end == second.start
-    :reachable => @may_join(boundaries, first, second)
-    :around_stray(scope) => second.start.before <= scope.until
+  match pass {
+    :touch => first.end == second.start
+    :join => @may_join(boundaries, first, second)
+    :swallow(scope) => second.start.before <= scope.until
       and boundaries.scores.may_swallow(first, second, scope.limit)
   }
 }

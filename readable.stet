@@ -199,7 +199,8 @@ fn Sequences.settle<T: Equal>(
   Settled { script: draft.script(), swallowed: draft.swallowed }
 }
 
-// Runs the passes until one changes the draft, and returns false if none does.
+// Runs the passes until one changes the draft, and returns false if none does. Widening isn't among
+// them, since `settle_and_widen` does that once for the whole script.
 fn Sequences.improve<T: Equal>(
   self,
   boundaries: Boundaries,
@@ -220,16 +221,16 @@ fn Sequences.improve<T: Equal>(
 
   claim result != @is_finished(boundaries, old draft, scope)
 
-  @merge_all(boundaries, edit draft, drain(edit due.touch), :touching)
+  @merge_all(boundaries, edit draft, drain(edit due.touch), :touch)
   if not draft.disturbed.is_empty() { return true }
 
   @slide_all(boundaries, edit draft, drain(edit due.slide))
   if not draft.disturbed.is_empty() { return true }
 
-  @merge_all(boundaries, edit draft, drain(edit due.join), :reachable)
+  @merge_all(boundaries, edit draft, drain(edit due.join), :join)
   if not draft.disturbed.is_empty() { return true }
 
-  // This comes last, because it's the only pass that makes the script longer.
-  @merge_all(boundaries, edit draft, drain(edit due.swallow), :around_stray(scope))
+  // Swallowing makes the script longer, so it waits until the passes that cost nothing are done.
+  @merge_all(boundaries, edit draft, drain(edit due.swallow), :swallow(scope))
   not draft.disturbed.is_empty()
 }

@@ -40,8 +40,8 @@ spec fn Cuts.stay_clean(self, script: [Change], next: [Change]) -> Bool {
 spec fn live_count(script: [Change]) -> Int { script.count(change => change.start != change.end) }
 
 // The most that one merge can add to a script.
-spec fn Scores.merge_cost(self, kind: Neighbors) -> Int {
-  if kind is :around_stray(scope) { @swallow_cost(scope.limit) } else { 0 }
+spec fn Scores.merge_cost(self, pass: MergePass) -> Int {
+  if pass is :swallow(scope) { @swallow_cost(scope.limit) } else { 0 }
 }
 
 spec fn Scores.swallow_cost(self, limit: Int) -> Int {

@@ -51,10 +51,10 @@ spec fn Sequences.is_apart_at<T: Equal>(
   boundaries: Boundaries,
   draft: Draft,
   place: Int,
-  kind: Neighbors,
+  pass: MergePass,
 ) -> Bool {
   if draft.site(place) is some(site) and site.earlier is some(earlier) {
-    not @may_merge(boundaries, earlier, site.change, kind)
+    not @may_merge(boundaries, earlier, site.change, pass)
   }
 }
 
@@ -82,10 +82,10 @@ spec fn Sequences.is_finished<T: Equal>(
   scope: Scope,
 ) -> Bool {
   every place in 0..draft.changes.size {
-    @is_apart_at(boundaries, draft, place, :touching)
+    @is_apart_at(boundaries, draft, place, :touch)
       and @is_best_at(boundaries, draft, place)
-      and @is_apart_at(boundaries, draft, place, :reachable)
-      and @is_apart_at(boundaries, draft, place, :around_stray(scope))
+      and @is_apart_at(boundaries, draft, place, :join)
+      and @is_apart_at(boundaries, draft, place, :swallow(scope))
   }
 }
 
@@ -99,11 +99,10 @@ spec fn Sequences.is_tracked<T: Equal>(
 ) -> Bool {
   every place in 0..draft.changes.size {
     draft.disturbed.has(place)
-      or ((due.touch.has(place) or @is_apart_at(boundaries, draft, place, :touching))
+      or ((due.touch.has(place) or @is_apart_at(boundaries, draft, place, :touch))
         and (due.slide.has(place) or @is_best_at(boundaries, draft, place))
-        and (due.join.has(place) or @is_apart_at(boundaries, draft, place, :reachable))
-        and (due.swallow.has(place)
-          or @is_apart_at(boundaries, draft, place, :around_stray(scope))))
+        and (due.join.has(place) or @is_apart_at(boundaries, draft, place, :join))
+        and (due.swallow.has(place) or @is_apart_at(boundaries, draft, place, :swallow(scope))))
   }
 }
 
