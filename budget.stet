@@ -5,6 +5,14 @@ part of readable
 // The most that swallowing may add to a script in all, at 2 for each swallowed item.
 pub type Budget = Int where it >= 0
 
+// A match that was swallowed: how many items it had, and where it ended in the first sequence. Only
+// a budget needs these, to choose where to stop when it can't cover them all.
+data Swallow { size: Size, end: Size }
+
+fn swallow_between(first: Change, second: Change) -> Swallow {
+  Swallow { size: second.start.before - first.end.before, end: second.start.before }
+}
+
 // Like `settle_and_widen`, but it leaves matches unswallowed if they'd cost more than `budget`.
 fn Sequences.tidy_within<T: Equal>(
   self,
@@ -14,20 +22,19 @@ fn Sequences.tidy_within<T: Equal>(
   budget: Budget,
 ) -> List<Change> {
   proved require @is_correct(script) and @is_covered_by(boundaries)
-  spec affordable = min(swallow_up_to, budget / 2)
   claim @is_tidied_from(boundaries, script, result, swallow_up_to)
-  claim @swallowing_cost(boundaries, script, result, affordable, budget) <= budget
+  claim @swallowing_cost(boundaries, script, result, swallow_up_to, budget) <= budget
 
   // These two are why tidying again changes nothing.
-  claim @is_at_rest(boundaries, result, affordable, budget)
+  claim @is_at_rest(boundaries, result, swallow_up_to, budget)
   claim if boundaries.cuts.are_clean(script)
-      and @is_at_rest(boundaries, script, affordable, budget) {
+      and @is_at_rest(boundaries, script, swallow_up_to, budget) {
     result == script
   }
 
   claim terminates
 
-  // A match that alone costs more than the budget is passed over.
+  // Each swallowed item costs 2, and a match that alone costs more than the budget is passed over.
   limit = min(swallow_up_to, budget / 2)
   full = @settle_and_widen(boundaries, script, limit)
   if full.spent <= budget { return full.script }

@@ -6,7 +6,7 @@ part of readable
 // Each change has a place, which is its index in `changes`. Of two that are merged, the later place
 // gets the result and the earlier is left vacant, which an empty change marks. `disturbed` lists
 // the places whose change or whose neighbors have been edited, and may list some that have no
-// change.
+// change. `swallowed` is a record for budgets, which no pass reads.
 type Draft {
   changes: List<Change>,
   links: List<Link>,
@@ -17,9 +17,6 @@ type Draft {
 
 // The nearest places that aren't vacant. They're -1 and the number of places if there are none.
 data Link { previous: Int, next: Int }
-
-// A match that was swallowed: how many items it had, and where it ended in the first sequence.
-data Swallow { size: Size, end: Size }
 
 // A change and its neighbors, which is all that decides whether it can be improved.
 data Site { earlier: Change?, change: Change, later: Change? }

@@ -84,10 +84,8 @@ fn Sequences.merge_all<T: Equal>(
     earlier = site.earlier else continue
     both = @merge(boundaries, earlier, site.change, pass) else continue
 
-    if pass is :swallow(_) {
-      end = site.change.start.before
-      draft.swallowed.push(Swallow { size: end - earlier.end.before, end })
-    }
+    // Swallowing is all that a budget pays for, so it's all that's recorded for one.
+    if pass is :swallow(_) { draft.swallowed.push(swallow_between(earlier, site.change)) }
 
     draft.put_merged(place, both)
     pending.extend([draft.links[place].next, place])

@@ -70,13 +70,13 @@ pub fn tidy<T: Equal>(
 
   // A budget may leave matches, but never so that a second call would swallow them.
   claim if succeeds and budget is some(most) {
-    given.is_at_rest(rated, result.script, min(swallow_up_to, most / 2), most)
+    given.is_at_rest(rated, result.script, swallow_up_to, most)
   }
 
   claim if succeeds
       and was_clean
       and budget is some(most)
-      and given.is_at_rest(rated, script, min(swallow_up_to, most / 2), most) {
+      and given.is_at_rest(rated, script, swallow_up_to, most) {
     result.script == script
   }
 
@@ -97,7 +97,7 @@ pub fn tidy<T: Equal>(
   // Only widening can take the growth past the budget.
   claim if succeeds and was_clean and budget is some(most) { result.growth <= most }
   claim if succeeds and budget is some(most) {
-    given.swallowing_cost(rated, script, result.script, min(swallow_up_to, most / 2), most) <= most
+    given.swallowing_cost(rated, script, result.script, swallow_up_to, most) <= most
   }
 
   claim terminates
@@ -153,6 +153,7 @@ fn Sequences.settle_and_widen<T: Equal>(
   Outcome { script: resettled, spent: spent + @growth(wide, resettled) }
 }
 
+// `swallowed` is only for budgets, as `Swallow` says.
 data Settled { script: List<Change>, swallowed: List<Swallow> }
 
 // Improves a script until that changes nothing, since one improvement can make room for another.

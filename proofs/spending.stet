@@ -23,6 +23,12 @@ spec fn Sequences.is_tidied_from<T: Equal>(
     and (if was_clean and @is_tidy(boundaries, script, limit) { next == script })
 }
 
+// The longest match that may be swallowed under a budget. Each of its items costs 2, so a longer
+// one would cost more than the whole budget.
+spec fn affordable_limit(swallow_up_to: Size, budget: Budget) -> Size {
+  min(swallow_up_to, budget / 2)
+}
+
 // What widening adds to a script, once it's been settled with that limit on swallowing.
 spec fn Sequences.widening_cost<T: Equal>(
   self,
@@ -45,11 +51,12 @@ spec fn Sequences.swallowing_cost<T: Equal>(
   boundaries: Boundaries,
   script: [Change],
   next: [Change],
-  limit: Size,
+  swallow_up_to: Size,
   budget: Budget,
 ) -> Int {
   require @is_correct(script) and @is_covered_by(boundaries)
 
+  limit = affordable_limit(swallow_up_to, budget)
   first_limit: Size = if @settle_and_widen(boundaries, script, limit).spent <= budget {
     limit
   } else {
@@ -64,11 +71,12 @@ spec fn Sequences.is_at_rest<T: Equal>(
   self,
   boundaries: Boundaries,
   script: [Change],
-  limit: Size,
+  swallow_up_to: Size,
   budget: Budget,
 ) -> Bool {
   require @is_correct(script) and @is_covered_by(boundaries)
 
+  limit = affordable_limit(swallow_up_to, budget)
   if @is_tidy(boundaries, script, limit) { return true }
   if @is_tidy(boundaries, script, 0)
       and @spend(boundaries, script, limit, budget) returns proposed {
