@@ -49,6 +49,27 @@ pub fn tidy_with(
   )
 }
 
+// This passes no cut rule, and not one that allows every cut, so that laws cover `tidy`'s default.
+pub fn tidy_with_no_cut_rule(
+  before: [Int],
+  after: [Int],
+  script: [Change],
+  tables: Tables,
+  limit: Size,
+  budget: Budget?,
+) -> readable.Tidied {
+  claim never panics
+
+  readable.tidy(
+    before,
+    after,
+    script,
+    (items, at) => tables.score(items == before, at),
+    limit,
+    budget: budget,
+  )
+}
+
 // This asks the rule itself, and not what `tidy` remembers of it.
 pub fn no_change_cuts_where_the_rule_forbids(
   before: [Int],
@@ -79,22 +100,15 @@ pub fn growth_is_limited_with_no_cut_rule(
   tables: Tables,
   limit: Size,
   budget: Budget?,
-) -> readable.Tidied {
-  claim never panics
-  claim if succeeds {
-    result.growth <= 2 * limit * (script.size - result.script.size)
+) -> Bool {
+  claim result
+
+  tidied = tidy_with_no_cut_rule(before, after, script, tables, limit, budget) catch _ {
+    return true
   }
 
-  claim if succeeds and budget is some(most) { result.growth <= most }
-
-  readable.tidy(
-    before,
-    after,
-    script,
-    (items, at) => tables.score(items == before, at),
-    limit,
-    budget: budget,
-  )
+  if budget is some(most) and tidied.growth > most { return false }
+  i128(tidied.growth) <= 2 * i128(limit) * (script.size - tidied.script.size)
 }
 
 pub fn tidying_twice_changes_nothing(
@@ -124,11 +138,9 @@ pub fn enough_budget_changes_nothing(
 ) -> Bool {
   claim result
 
-  free = growth_is_limited_with_no_cut_rule(before, after, script, tables, limit, none) catch _ {
-    return true
-  }
+  free = tidy_with_no_cut_rule(before, after, script, tables, limit, none) catch _ { return true }
 
-  held = growth_is_limited_with_no_cut_rule(before, after, script, tables, limit, budget) catch _ {
+  held = tidy_with_no_cut_rule(before, after, script, tables, limit, budget) catch _ {
     return false
   }
 
