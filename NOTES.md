@@ -31,7 +31,7 @@ None.
 ### Prose
 - An insertion or a removal with an end inside a character scores less than one with both ends merely inside words, however good its other end.
 - The boundary after a byte order mark (U+FEFF) that opens the text scores as the start of the text does. A zero-width space (U+200B) counts as a space.
-- The ready-made scores look at most 16 Chars, tokens or lines from a boundary, as the cut rules do, and an empty token counts as one. So whole words may allow a cut beside a grapheme of about that many Chars, and the prose score then takes that cut to be between words.
+- An empty token counts as one of the 16 that are looked at on each side of a boundary. Whole words may allow a cut beside a grapheme of about 16 Chars, and the prose score then takes that cut to be between words.
 - In a word, the underscore, the comma and the full stop are just `_`, `,` and `.`, and not their wide or Arabic forms. A word may go on across several marks, each between its own two letters or digits, as in `rock'n'roll`.
 
 ### Indented text
